@@ -1,0 +1,101 @@
+// The water in the bottle, and what it does to a bubble of air.
+//
+// The rules use whole numbers, so that their claims are exact. Depths are in micrometers, pressures
+// in pascals, temperatures in thousandths of a degree, weights in milligrams and volumes in
+// microliters. A microliter of water weighs a milligram, so the last two can be compared directly.
+
+pub const centimeter = 10_000
+pub const kilopascal = 1000
+pub const degree = 1000
+
+pub const street_depth = 100 * centimeter
+pub const hardest_squeeze = 60 * kilopascal
+pub const coolest = 20 * degree
+pub const warmest = 60 * degree
+
+const atmosphere = 101_325
+const pressure_of_a_meter = 9810
+const freezing_point = 273_150
+
+// These rates are for each millisecond. A squeeze builds slowly, so that divers leave one by one.
+const squeezing_rate = 10
+const easing_rate = 40
+const warming_rate = 8
+const cooling_rate = 5
+
+pub type Depth = Int where 0 <= it <= street_depth
+pub type Squeeze = Int where 0 <= it <= hardest_squeeze
+pub type Temperature = Int where coolest <= it <= warmest
+
+// An amount of air, given as the room that it takes at the top of a cool bottle, left alone.
+pub type Air = Int where 0 <= it <= 10_000
+
+// The milliseconds in one step of the simulation.
+pub const longest_step = 20
+pub type Step = Int where 1 <= it <= longest_step
+
+pub data Water { squeeze: Squeeze = 0, temperature: Temperature = coolest }
+
+pub fn Water.pressure_at(self, depth: Depth) -> Int {
+  claim result >= atmosphere
+
+  atmosphere + @squeeze + depth * pressure_of_a_meter / (100 * centimeter)
+}
+
+// The room that some air takes at a depth, by the gas law.
+pub fn Water.bubble(self, air: Air, depth: Depth) -> Int {
+  claim result >= 0
+
+  @warmed(air) / @pressure_at(depth)
+}
+
+// The air's volume times its pressure, which only warmth can change.
+fn Water.warmed(self, air: Air) -> Int {
+  air * atmosphere * (freezing_point + @temperature) / (freezing_point + coolest)
+}
+
+pub fn Water.unsqueezed(self) -> Water { Water { ..self, squeeze: 0 } }
+
+// The water one step later, on its way to what the hands and the warmer ask for.
+pub fn Water.toward(self, wanted: Water, step: Step) -> Water {
+  Water {
+    squeeze: wanted.squeeze.clamp(@squeeze - easing_rate * step, @squeeze + squeezing_rate * step),
+    temperature: wanted.temperature.clamp(
+      @temperature - cooling_rate * step,
+      @temperature + warming_rate * step,
+    ),
+  }
+}
+
+pub proof fn a_squeeze_reaches_every_depth_equally(water: Water, depth: Depth) {
+  claim water.pressure_at(depth) - water.unsqueezed().pressure_at(depth) == water.squeeze
+}
+
+pub proof fn squeezing_never_swells_a_bubble(
+  water: Water,
+  harder: Squeeze,
+  air: Air,
+  depth: Depth,
+) {
+  require harder >= water.squeeze
+  claim Water { ..water, squeeze: harder }.bubble(air, depth) <= water.bubble(air, depth)
+}
+
+pub proof fn depth_never_swells_a_bubble(water: Water, air: Air, depth: Depth, deeper: Depth) {
+  require deeper >= depth
+  claim water.bubble(air, deeper) <= water.bubble(air, depth)
+}
+
+pub proof fn warmth_never_shrinks_a_bubble(
+  water: Water,
+  warmer: Temperature,
+  air: Air,
+  depth: Depth,
+) {
+  require warmer >= water.temperature
+  claim Water { ..water, temperature: warmer }.bubble(air, depth) >= water.bubble(air, depth)
+}
+
+pub proof fn full_warmth_makes_up_for_any_depth(air: Air, depth: Depth) {
+  claim Water { temperature: warmest }.bubble(air, depth) >= air
+}
