@@ -36,6 +36,9 @@ pub type Step = Int where 1 <= it <= longest_step
 
 pub data Water { squeeze: Squeeze = 0, temperature: Temperature = coolest }
 
+// As warm as it gets, with nobody squeezing.
+pub const warm_water = Water { temperature: warmest }
+
 pub fn Water.pressure_at(self, depth: Depth) -> Int {
   claim result >= atmosphere
 
@@ -97,5 +100,5 @@ pub proof fn warmth_never_shrinks_a_bubble(
 }
 
 pub proof fn full_warmth_makes_up_for_any_depth(air: Air, depth: Depth) {
-  claim Water { temperature: warmest }.bubble(air, depth) >= air
+  claim warm_water.bubble(air, depth) >= air
 }

@@ -1,0 +1,100 @@
+// A team is one diver, or several that are hooked one below another. It moves as one body.
+import ./avenue { Ornament }
+import ./diver { Diver, Name, warmth_lifts_any_diver }
+import ./water { Depth, Step, Water, centimeter, street_depth, warm_water }
+
+// A diver is measured from the ring on its head to its hook.
+pub const diver_height = 14 * centimeter
+pub const ornament_height = 9 * centimeter
+
+// Speeds are in micrometers a millisecond.
+const slowest = 10
+const fastest = 290
+
+pub const most_divers = Name.all.size
+
+// The divers are listed from the top, and `depth` is the first one's. Every hook but the last holds
+// the next diver, so there's only one that can take an ornament.
+pub type Team {
+  pub readonly divers: List<Diver>,
+  pub readonly depth: Depth = 0,
+  pub readonly cargo: Ornament? = none,
+}
+  claim 1 <= @divers.size <= most_divers
+  claim @depth <= deepest(@divers.size, @cargo)
+
+pub fn Team.new(diver: Diver) -> Team { Team { divers: [diver] } }
+
+fn deepest(divers: Size, cargo: Ornament?) -> Int {
+  require divers <= most_divers
+
+  street_depth - divers * diver_height - (if cargo is none { 0 } else { ornament_height })
+}
+
+// The team's depth when it stands on the street.
+pub fn Team.floor(self) -> Depth { deepest(@divers.size, @cargo) }
+
+pub fn Team.is_at_top(self) -> Bool { @depth == 0 }
+pub fn Team.is_on_bottom(self) -> Bool { @depth == @floor() }
+pub fn Team.has(self, name: Name) -> Bool { @divers.any(diver => diver.name == name) }
+
+pub fn Team.depth_of(self, position: Int) -> Depth {
+  require 0 <= position <= @divers.size
+
+  @depth + position * diver_height
+}
+
+pub fn Team.hook_depth(self) -> Depth { @depth_of(@divers.size) }
+
+pub fn Team.load(self) -> Int {
+  @divers.sum(diver => diver.name.weight) + (@cargo?.load else 0)
+}
+
+// Each bubble is sized at its own depth.
+pub fn Team.displaced(self, water: Water) -> Int {
+  claim result == range_list(0, @divers.size).sum(i => @divers[i].displaced(water, @depth_of(i)))
+  claim if water == warm_water { result > @divers.sum(diver => diver.name.weight) }
+
+  var total = 0
+  for position, diver in @divers {
+    invariant if water == warm_water {
+      total >= @divers[..position].sum(above => above.name.weight) + position
+    }
+
+    proof warmth_lifts_any_diver(diver, @depth_of(position))
+    total += diver.displaced(water, @depth_of(position))
+  }
+
+  total
+}
+
+pub fn Team.lift(self, water: Water) -> Int { @displaced(water) - @load() }
+
+// Things this small are held back by the water far more than by their own momentum. So a team has
+// no velocity to remember, and just goes the way that it's pushed.
+pub fn Team.drift(edit self, water: Water, step: Step) {
+  spec displaced = old @displaced(water)
+  spec load = old @load()
+  claim (@depth < old @depth) == (displaced > load and not old @is_at_top())
+  claim (@depth > old @depth) == (displaced < load and not old @is_on_bottom())
+  claim @divers == old @divers and @cargo == old @cargo
+
+  lift = @lift(water)
+  distance = speed(lift.abs(), @load()) * step
+  if lift > 0 { @depth = max(@depth - distance, 0) }
+  if lift < 0 { @depth = min(@depth + distance, @floor()) }
+}
+
+// A push of a thirtieth of the load gives about half of the top speed.
+fn speed(push: Int, load: Int) -> Int {
+  require push >= 0 and load > 0
+  claim result >= slowest
+
+  slowest + (fastest - slowest) * 30 * push / (30 * push + load)
+}
+
+// Whatever a child has done to a team, dropping its cargo and warming the water will bring it up.
+pub proof fn no_diver_is_lost_for_good(team: Team) {
+  require team.cargo is none
+  claim team.displaced(warm_water) > team.load()
+}
