@@ -7,6 +7,9 @@ import ./water { Depth, Step, Water, centimeter, street_depth, warm_water }
 pub const diver_height = 14 * centimeter
 pub const ornament_height = 9 * centimeter
 
+// The depth of an ornament's ring when it stands on the street.
+pub const ring_depth = street_depth - ornament_height
+
 // Speeds are in micrometers a millisecond.
 const slowest = 10
 const fastest = 290
@@ -36,6 +39,7 @@ pub fn Team.floor(self) -> Depth { deepest(@divers.size, @cargo) }
 
 pub fn Team.is_at_top(self) -> Bool { @depth == 0 }
 pub fn Team.is_on_bottom(self) -> Bool { @depth == @floor() }
+pub fn Team.lowest(self) -> Diver { @divers[@divers.size - 1] }
 pub fn Team.has(self, name: Name) -> Bool { @divers.any(diver => diver.name == name) }
 
 pub fn Team.depth_of(self, position: Int) -> Depth {
@@ -70,14 +74,20 @@ pub fn Team.displaced(self, water: Water) -> Int {
 
 pub fn Team.lift(self, water: Water) -> Int { @displaced(water) - @load() }
 
+// The first rule. A team rises just when it displaces more than its load, and sinks just when it
+// displaces less, unless the surface or the street is in the way.
+pub spec fn moved_by_buoyancy(before: Team, after: Team, water: Water) -> Bool {
+  rises = before.displaced(water) > before.load() and not before.is_at_top()
+  sinks = before.displaced(water) < before.load() and not before.is_on_bottom()
+  after.divers == before.divers
+    and (after.depth < before.depth) == rises
+    and (after.depth > before.depth) == sinks
+}
+
 // Things this small are held back by the water far more than by their own momentum. So a team has
 // no velocity to remember, and just goes the way that it's pushed.
 pub fn Team.drift(edit self, water: Water, step: Step) {
-  spec displaced = old @displaced(water)
-  spec load = old @load()
-  claim (@depth < old @depth) == (displaced > load and not old @is_at_top())
-  claim (@depth > old @depth) == (displaced < load and not old @is_on_bottom())
-  claim @divers == old @divers and @cargo == old @cargo
+  claim moved_by_buoyancy(old self, self, water) and @cargo == old @cargo
 
   lift = @lift(water)
   distance = speed(lift.abs(), @load()) * step
@@ -92,6 +102,14 @@ fn speed(push: Int, load: Int) -> Int {
 
   slowest + (fastest - slowest) * 30 * push / (30 * push + load)
 }
+
+// Takes an ornament that's standing on the street, and so comes to rest on top of it.
+pub fn Team.pick_up(edit self, ornament: Ornament) {
+  @cargo = ornament
+  @depth = deepest(@divers.size, @cargo)
+}
+
+pub fn Team.let_go(edit self) { @cargo = none }
 
 // Whatever a child has done to a team, dropping its cargo and warming the water will bring it up.
 pub proof fn no_diver_is_lost_for_good(team: Team) {

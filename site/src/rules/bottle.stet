@@ -1,0 +1,95 @@
+// The whole bottle, and all that can be done to it.
+import ./avenue { Building, Ornament }
+import ./diver { Diver, Name, Trim }
+import ./lane { Lane, Loose, follows_buoyancy }
+import ./team { Team }
+import ./water { Step, Water }
+
+pub const lane_count = Building.all.size
+
+pub type Bottle { pub readonly water: Water = Water {}, lanes: List<Lane> }
+  claim @lanes.size == lane_count
+  // Each ornament is in just one place, which is on a hook or else loose, falling or landed.
+  claim every ornament: Ornament { @lanes.sum(lane => lane.copies_of(ornament)) == 1 }
+  // No diver is ever lost or doubled.
+  claim every name: Name { @lanes.sum(lane => lane.divers_named(name)) == 1 }
+
+// The divers are trimmed to leave from left to right. A long first squeeze lets three of them lift
+// something, and leaves Bruno with a bell that he needs warmth to raise.
+pub fn Bottle.new() -> Bottle {
+  Bottle {
+    lanes: [
+      Lane { team: Team(Diver { name: :pip, trim: 112 }) },
+      Lane { team: Team(Diver { name: :mabel, trim: 122 }), loose: Loose { ornament: :cat } },
+      Lane { team: Team(Diver { name: :otto, trim: 131 }), loose: Loose { ornament: :lantern } },
+      Lane { team: Team(Diver { name: :juno, trim: 140 }), loose: Loose { ornament: :postbox } },
+      Lane { team: Team(Diver { name: :bruno, trim: 150 }), loose: Loose { ornament: :bell } },
+      Lane { loose: Loose { ornament: :horse } },
+    ],
+  }
+}
+
+// Lets one step of time pass. Every team moves by the same water, and so by the same squeeze.
+pub fn Bottle.advance(edit self, wanted: Water, step: Step) {
+  claim @water == old @water.toward(wanted, step)
+  claim every i in 0..lane_count { follows_buoyancy(old @lanes[i], @lanes[i], @water) }
+
+  @water = @water.toward(wanted, step)
+  for i in 0..lane_count { @lanes[i].advance(Building.all[i], @water, step) }
+}
+
+pub fn Bottle.team_over(self, building: Building) -> Team? { @lanes[Int(building)].team }
+
+// The building that a diver is over.
+pub fn Bottle.lane_of(self, name: Name) -> Building {
+  Building.all.first_where(building => @team_over(building) is some(team) and team.has(name))
+    else panic("every diver is in a lane")
+}
+
+pub fn Bottle.team_of(self, name: Name) -> Team {
+  @team_over(@lane_of(name)) else panic("a diver's lane has a team")
+}
+
+pub type Hold = on_the_bottom | falling | on_hook(Name)
+pub data Place { hold: Hold, building: Building, depth: Int }
+
+pub fn Bottle.place_of(self, ornament: Ornament) -> Place {
+  for building in Building.all {
+    lane = @lanes[Int(building)]
+    if lane.team is some(team) and team.cargo == ornament {
+      return Place { hold: :on_hook(team.lowest().name), building, depth: team.hook_depth() }
+    }
+
+    if lane.loose is some(loose) and loose.ornament == ornament {
+      hold: Hold = if loose.has_landed() { :on_the_bottom } else { :falling }
+      return Place { hold, building, depth: loose.depth }
+    }
+  }
+
+  panic("every ornament is in a lane")
+}
+
+pub fn Bottle.is_home(self, ornament: Ornament) -> Bool {
+  @lanes[Int(ornament.home)].loose == Loose { ornament }
+}
+
+// Drops a team's cargo, if it has any. That falls to the nearest clear part of the street.
+pub fn Bottle.let_go(edit self, building: Building) {
+  var team = @team_over(building) else return
+  ornament = team.cargo else return
+  clear = nearest(@lanes, building, lane => lane.loose is none)
+  @lanes[clear].loose = Loose { ornament, depth: team.hook_depth() }
+  team.let_go()
+  @lanes[Int(building)].team = team
+}
+
+// There are more lanes than divers or ornaments, so one is always free.
+fn nearest(lanes: [Lane], building: Building, is_free: fn(Lane) -> Bool) -> Int {
+  for distance in 0..lanes.size {
+    for i in [Int(building) - distance, Int(building) + distance] {
+      if 0 <= i < lanes.size and is_free(lanes[i]) { return i }
+    }
+  }
+
+  panic("a lane is always free")
+}

@@ -1,0 +1,61 @@
+// A lane is the column of water over one building. It has room for one team and one loose ornament.
+import ./avenue { Building, Ornament }
+import ./diver { Name }
+import ./team { Team, moved_by_buoyancy, ring_depth }
+import ./water { Depth, Step, Water }
+
+// This is faster than any diver, so that a hook never overtakes what it has dropped.
+const falling_speed = 340
+
+// An ornament that's on no hook.
+pub data Loose { ornament: Ornament, depth: Depth = ring_depth } where depth <= ring_depth
+
+pub fn Loose.has_landed(self) -> Bool { @depth == ring_depth }
+
+pub data Lane { team: Team? = none, loose: Loose? = none }
+
+pub spec fn Lane.copies_of(self, ornament: Ornament) -> Int {
+  (if @team?.cargo == ornament { 1 } else { 0 })
+    + (if @loose?.ornament == ornament { 1 } else { 0 })
+}
+
+pub spec fn Lane.divers_named(self, name: Name) -> Int {
+  team = @team else return 0
+  team.divers.count(diver => diver.name == name)
+}
+
+pub spec fn follows_buoyancy(before: Lane, after: Lane, water: Water) -> Bool {
+  earlier = before.team else return after.team is none
+  after.team is some(later) and moved_by_buoyancy(earlier, later, water)
+}
+
+pub fn Lane.advance(edit self, building: Building, water: Water, step: Step) {
+  claim follows_buoyancy(old self, self, water)
+  claim every ornament: Ornament { @copies_of(ornament) == old @copies_of(ornament) }
+  claim every name: Name { @divers_named(name) == old @divers_named(name) }
+
+  if edit @loose is some(loose) {
+    loose.depth = min(loose.depth + falling_speed * step, ring_depth)
+  }
+
+  stray = @stray(building)
+  if edit @team is some(team) {
+    was_above_ring = team.hook_depth() < ring_depth
+    team.drift(water, step)
+
+    // A hook only catches on its way down, or it would take back at once what it had let go.
+    if stray is some(ornament)
+        and team.cargo is none
+        and was_above_ring
+        and team.hook_depth() >= ring_depth {
+      team.pick_up(ornament)
+      @loose = none
+    }
+  }
+}
+
+// The ornament that a hook could catch here. One that's home is left in peace.
+fn Lane.stray(self, building: Building) -> Ornament? {
+  loose = try @loose
+  if loose.has_landed() and loose.ornament.home != building { loose.ornament } else { none }
+}

@@ -1,0 +1,18 @@
+// Helpers for the tests that play with a bottle.
+import ./bottle { Bottle }
+import ./water { Water, hardest_squeeze, longest_step }
+
+pub const left_alone = Water {}
+pub const squeezed = Water { squeeze: hardest_squeeze }
+
+pub fn hold(edit bottle: Bottle, wanted: Water, time: Duration) {
+  for _ in 0..time.ms() / longest_step { bottle.advance(wanted, longest_step) }
+}
+
+// Mabel has the cat, Otto the lantern and Juno the postbox. Bruno is stuck below with the bell.
+pub fn after_first_dive() -> Bottle {
+  var bottle = Bottle()
+  hold(edit bottle, squeezed, 15s)
+  hold(edit bottle, left_alone, 15s)
+  bottle
+}
