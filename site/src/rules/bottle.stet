@@ -1,4 +1,5 @@
 // The whole bottle, and all that can be done to it.
+import random
 import ./avenue { Building, Ornament }
 import ./diver { Diver, Name, Trim }
 import ./lane { Lane, Loose, follows_buoyancy }
@@ -27,6 +28,23 @@ pub fn Bottle.new() -> Bottle {
       Lane { loose: Loose { ornament: :horse } },
     ],
   }
+}
+
+// A fresh bottle, whose ornaments have been washed anywhere but home.
+pub fn Bottle.flooded(seed: Int) -> Bottle {
+  var bottle = Bottle(), current = random.new(seed)
+  for _ in 0..40 {
+    bottle.wash(Building.all[current.below(lane_count)], Building.all[current.below(lane_count)])
+  }
+
+  bottle
+}
+
+fn Bottle.wash(edit self, here: Building, there: Building) {
+  (going, coming) = (@lanes[Int(here)].loose, @lanes[Int(there)].loose)
+  if going?.ornament.home == there or coming?.ornament.home == here { return }
+  @lanes[Int(here)].loose = coming
+  @lanes[Int(there)].loose = going
 }
 
 // Lets one step of time pass. Every team moves by the same water, and so by the same squeeze.
@@ -75,11 +93,90 @@ pub fn Bottle.is_home(self, ornament: Ornament) -> Bool {
 
 // Drops a team's cargo, if it has any. That falls to the nearest clear part of the street.
 pub fn Bottle.let_go(edit self, building: Building) {
+  claim @team_over(building)?.cargo is none
+  claim every other: Building { @team_over(other)?.depth == old @team_over(other)?.depth }
+
   var team = @team_over(building) else return
   ornament = team.cargo else return
   clear = nearest(@lanes, building, lane => lane.loose is none)
   @lanes[clear].loose = Loose { ornament, depth: team.hook_depth() }
   team.let_go()
+  @lanes[Int(building)].team = team
+}
+
+// Fingers only reach the top of the bottle, so nothing but buoyancy can fetch a team that's down.
+spec fn leaves_sunken_teams_alone(before: Bottle, after: Bottle) -> Bool {
+  every i in 0..lane_count {
+    if before.lanes[i].team is some(team) and team.depth > 0 { after.lanes[i].team == team }
+  }
+}
+
+fn Bottle.team_in_reach(self, building: Building) -> Team? {
+  team = try @team_over(building)
+  if team.is_at_top() { team } else { none }
+}
+
+pub fn Bottle.trim(edit self, name: Name, trim: Trim) {
+  claim leaves_sunken_teams_alone(old self, self)
+
+  building = @lane_of(name)
+  var team = @team_in_reach(building) else return
+  team.trim(name, trim)
+  @lanes[Int(building)].team = team
+}
+
+pub fn Bottle.can_move(self, from: Building, to: Building) -> Bool {
+  is_open = @team_over(to) is none or @team_in_reach(to) is not none
+  from != to and @team_in_reach(from) is not none and is_open
+}
+
+// Moves a team along the surface. It changes places with any team that's floating there.
+pub fn Bottle.move(edit self, from: Building, to: Building) {
+  claim leaves_sunken_teams_alone(old self, self)
+
+  if not @can_move(from, to) { return }
+  (moved, other) = (@team_over(from), @team_over(to))
+  @lanes[Int(from)].team = other
+  @lanes[Int(to)].team = moved
+}
+
+pub type Side = left | right
+
+// The nearest lane on one side that a team can move to.
+pub fn Bottle.next_lane(self, from: Building, side: Side) -> Building? {
+  match side {
+    :left => Building.all[..Int(from)].last_where(to => @can_move(from, to))
+    :right => Building.all[Int(from)..].first_where(to => @can_move(from, to))
+  }
+}
+
+pub fn Bottle.can_hook(self, lower: Building, upper: Building) -> Bool {
+  has_free_hook = @team_in_reach(upper) is some(team) and team.cargo is none
+  lower != upper and @team_in_reach(lower) is not none and has_free_hook
+}
+
+pub fn Bottle.hook(edit self, lower: Building, upper: Building) {
+  claim leaves_sunken_teams_alone(old self, self)
+
+  if not @can_hook(lower, upper) { return }
+  var team = @team_over(upper) else return
+  team.hook_on(@team_over(lower) else return)
+  @lanes[Int(lower)].team = none
+  @lanes[Int(upper)].team = team
+}
+
+pub fn Bottle.can_unhook(self, building: Building) -> Bool {
+  @team_in_reach(building) is some(team) and team.divers.size > 1
+}
+
+// Frees the lowest diver of a chain, into the nearest empty lane.
+pub fn Bottle.unhook(edit self, building: Building) {
+  claim leaves_sunken_teams_alone(old self, self)
+
+  if not @can_unhook(building) { return }
+  var team = @team_over(building) else return
+  empty = nearest(@lanes, building, lane => lane.team is none)
+  @lanes[empty].team = team.unhook()
   @lanes[Int(building)].team = team
 }
 

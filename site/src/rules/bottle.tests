@@ -49,3 +49,92 @@ test "letting go of nothing changes nothing" {
   bottle.let_go(each(Building.inn, Building.park))
   expect bottle == Bottle()
 }
+
+fn names_over(bottle: Bottle, building: Building) -> List<Name> {
+  team = bottle.team_over(building) else return []
+  team.divers.map(diver => diver.name)
+}
+
+test "an ornament that has been carried home stays there" {
+  var bottle = after_first_dive()
+  bottle.move(:town_hall, :inn)
+  expect names_over(bottle, :inn) == [:otto] and names_over(bottle, :town_hall) == [:pip]
+  bottle.let_go(:inn)
+  expect not bottle.is_home(:lantern)
+  hold(edit bottle, left_alone, 3s)
+  expect bottle.is_home(:lantern)
+  hold(edit bottle, squeezed, 15s)
+  expect bottle.is_home(:lantern) and bottle.team_of(:otto).is_on_bottom()
+}
+
+test "an ornament that's dropped over another falls beside it" {
+  var bottle = after_first_dive()
+  bottle.move(:post_office, :park)
+  bottle.let_go(:park)
+  expect bottle.place_of(:cat).building == :bakery and bottle.place_of(:horse).building == :park
+}
+
+test "a team can pass over one that's down, but can't change places with it" {
+  bottle = after_first_dive()
+  expect not bottle.can_move(:belfry, :bakery)
+  expect bottle.next_lane(:belfry, :right) == :park
+  expect bottle.next_lane(:belfry, :left) == :town_hall
+  expect bottle.next_lane(:inn, :left) is none and bottle.next_lane(:bakery, :left) is none
+}
+
+test "the lowest diver keeps its cargo through hooking and unhooking" {
+  var bottle = after_first_dive()
+  expect not bottle.can_hook(:inn, :post_office) and not bottle.can_hook(:inn, :inn)
+  bottle.hook(:town_hall, :inn)
+  expect names_over(bottle, :inn) == [:pip, :otto] and names_over(bottle, :town_hall) == []
+  expect bottle.place_of(:lantern)
+    == Place { hold: :on_hook(:otto), building: :inn, depth: 280_000 }
+
+  bottle.unhook(:inn)
+  expect names_over(bottle, :inn) == [:pip] and not bottle.can_unhook(:inn)
+  expect bottle.place_of(:lantern)
+    == Place { hold: :on_hook(:otto), building: :town_hall, depth: 280_000 }
+}
+
+test "a flood leaves no ornament at home" (seed: Int) {
+  bottle = Bottle.flooded(seed)
+  expect Ornament.all.all(ornament => not bottle.is_home(ornament))
+}
+
+expect Bottle.flooded(1) != Bottle.flooded(2)
+
+type Move =
+  | wait(Water)
+  | dive
+  | trim(Name, Trim)
+  | move(Building, Building)
+  | hook(Building, Building)
+  | unhook(Building)
+  | let_go(Building)
+
+test "after any play at all, letting go and warming bring every diver home" (
+  seed: u8,
+  moves: List<Move>,
+) {
+  var bottle = Bottle.flooded(seed)
+  for next in moves {
+    match next {
+      :wait(wanted) => hold(edit bottle, wanted, 2s)
+      :dive => {
+        hold(edit bottle, squeezed, 10s)
+        hold(edit bottle, warm_water, 8s)
+      }
+      :trim(name, trim) => bottle.trim(name, trim)
+      :move(from, to) => bottle.move(from, to)
+      :hook(lower, upper) => bottle.hook(lower, upper)
+      :unhook(building) => bottle.unhook(building)
+      :let_go(building) => bottle.let_go(building)
+    }
+  }
+
+  hold(edit bottle, warm_water, 15s)
+  for building in Building.all { bottle.let_go(building) }
+  hold(edit bottle, warm_water, 15s)
+  expect floating(bottle) == Name.all
+  expect Ornament.all.all(ornament => bottle.place_of(ornament).hold == :on_the_bottom)
+}

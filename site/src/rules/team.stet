@@ -1,6 +1,6 @@
 // A team is one diver, or several that are hooked one below another. It moves as one body.
 import ./avenue { Ornament }
-import ./diver { Diver, Name, warmth_lifts_any_diver }
+import ./diver { Diver, Name, Trim, warmth_lifts_any_diver }
 import ./water { Depth, Step, Water, centimeter, street_depth, warm_water }
 
 // A diver is measured from the ring on its head to its hook.
@@ -41,6 +41,10 @@ pub fn Team.is_at_top(self) -> Bool { @depth == 0 }
 pub fn Team.is_on_bottom(self) -> Bool { @depth == @floor() }
 pub fn Team.lowest(self) -> Diver { @divers[@divers.size - 1] }
 pub fn Team.has(self, name: Name) -> Bool { @divers.any(diver => diver.name == name) }
+
+pub fn Team.position_of(self, name: Name) -> Size? {
+  @divers.find_where(diver => diver.name == name)
+}
 
 pub fn Team.depth_of(self, position: Int) -> Depth {
   require 0 <= position <= @divers.size
@@ -110,6 +114,31 @@ pub fn Team.pick_up(edit self, ornament: Ornament) {
 }
 
 pub fn Team.let_go(edit self) { @cargo = none }
+
+pub fn Team.trim(edit self, name: Name, trim: Trim) {
+  position = @position_of(name) else return
+  @divers[position].trim = trim
+}
+
+// Hangs another team from this one's free hook, with whatever that team is carrying.
+pub fn Team.hook_on(edit self, lower: Team) {
+  proved require @is_at_top() and @cargo is none
+  require @divers.size + lower.divers.size <= most_divers
+
+  @divers += lower.divers
+  @cargo = lower.cargo
+}
+
+// Takes off the lowest diver, who keeps the cargo and stays at the same depth.
+pub fn Team.unhook(edit self) -> Team {
+  proved require @divers.size > 1
+
+  last = @divers.size - 1
+  freed = Team { divers: [@lowest()], depth: @depth_of(last), cargo: @cargo }
+  @divers.truncate(last)
+  @cargo = none
+  freed
+}
 
 // Whatever a child has done to a team, dropping its cargo and warming the water will bring it up.
 pub proof fn no_diver_is_lost_for_good(team: Team) {
