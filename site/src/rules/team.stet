@@ -42,8 +42,14 @@ pub fn Team.is_on_bottom(self) -> Bool { @depth == @floor() }
 pub fn Team.lowest(self) -> Diver { @divers[@divers.size - 1] }
 pub fn Team.has(self, name: Name) -> Bool { @divers.any(diver => diver.name == name) }
 
-pub fn Team.position_of(self, name: Name) -> Size? {
-  @divers.find_where(diver => diver.name == name)
+pub fn Team.position_of(self, name: Name) -> Size {
+  @divers.find_where(diver => diver.name == name) else panic("that diver is in another team")
+}
+
+pub fn Team.member(self, name: Name) -> Diver { @divers[@position_of(name)] }
+
+pub fn Team.bubble_of(self, name: Name, water: Water) -> Int {
+  water.bubble(@member(name).air(), @depth_of(@position_of(name)))
 }
 
 pub fn Team.depth_of(self, position: Int) -> Depth {
@@ -116,7 +122,7 @@ pub fn Team.pick_up(edit self, ornament: Ornament) {
 pub fn Team.let_go(edit self) { @cargo = none }
 
 pub fn Team.trim(edit self, name: Name, trim: Trim) {
-  position = @position_of(name) else return
+  position = @position_of(name)
   @divers[position].trim = trim
 }
 

@@ -1,0 +1,33 @@
+// Helpers for the page tests.
+import test_tabs { BrowserTab, css, open_tab, wait }
+
+pub const steady = "Or keep a steady squeeze"
+
+// The simulation takes the same small steps at any frame rate, and a low one is quicker to test.
+pub fn open_bottle() -> BrowserTab {
+  tab = open_tab("/")
+  tab.set_frame_rate(5)
+  tab
+}
+
+pub fn text_of(tab: BrowserTab, selector: Str) -> Text { tab.texts(css(selector)).join(" | ") }
+
+pub fn squeeze_for(tab: BrowserTab, time: Duration) {
+  tab.type(steady, "60")
+  wait(time)
+  tab.type(steady, "0")
+}
+
+// The lane that something is drawn in, from 0, and how many centimeters down.
+pub fn drawn_at(tab: BrowserTab, selector: Str) -> (Int, Int) {
+  transform = tab.attribute(css(selector), "transform") else panic("it has no transform")
+  numbers = transform.replace("translate(", "").replace(")", "")
+  [x, y] = numbers.split(' ').list().filter_map(word => word.to_float()) else panic("not a point")
+  (whole((x - 160.0) / 60.0), whole((y - 190.0) / 6.0))
+}
+
+fn whole(number: F64) -> Int { number.round().to_int() else panic("not a number") }
+
+pub fn diver_depths(tab: BrowserTab) -> List<Int> {
+  ["pip", "mabel", "otto", "juno", "bruno"].map(name => drawn_at(tab, "#diver-{name}").1)
+}

@@ -1,0 +1,51 @@
+// The two things that reach the whole bottle, which are the squeeze and the warmth.
+import icons { Icon }
+import ../play
+import ../rules/water { degree, hardest_squeeze, kilopascal }
+
+pub view Controls() {
+  <section class="panel" aria-label="The bottle">
+    <div class="pair">
+      <SqueezeButton/>
+      <button
+        class="big warm"
+        aria-pressed={play.is_warming}
+        on.click={play.set_warming(not play.is_warming)}
+      >
+        <Icon name={icons.flame}/>
+        "Warm the water"
+      </button>
+      <p>"Squeeze " <b id="squeeze">"{play.bottle.water.squeeze / kilopascal} kPa"</b></p>
+      <p>"Water " <b id="temperature">"{play.bottle.water.temperature / degree} °C"</b></p>
+    </div>
+    <label>
+      "Or keep a steady squeeze"
+      <input
+        type="range"
+        min="0"
+        max={hardest_squeeze / kilopascal}
+        value={play.steady_squeeze / kilopascal}
+        on.input={play.set_steady_squeeze(value * kilopascal)}
+      />
+    </label>
+  </section>
+}
+
+// The empty handler for moves makes the button follow a pointer that slides off it.
+view SqueezeButton() {
+  <button
+    class="big squeeze"
+    class.held={play.is_gripped}
+    on.pointerdown={if event.button == 0 { play.grip(:pointer(event.id)) }}
+    on.pointermove={}
+    on.pointerup={play.release(:pointer(event.id))}
+    on.pointercancel={play.release(:pointer(event.id))}
+    on.contextmenu.prevent={}
+    on.keydown={if event.key is " " | "Enter" { play.grip(:button_key) }}
+    on.keyup={if event.key is " " | "Enter" { play.release(:button_key) }}
+    on.blur={play.release(:button_key)}
+  >
+    <Icon name={icons.hand}/>
+    "Hold to squeeze"
+  </button>
+}

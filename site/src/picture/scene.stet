@@ -1,0 +1,37 @@
+// The picture of the bottle, and what a pointer can do in it.
+import ../play
+import ../rules/diver { Name }
+import ./figure { Figure }
+import ./layout { translate }
+import ./vessel { Vessel }
+
+pub view Scene() {
+  <svg
+    id="scene"
+    viewBox="0 0 {layout.width} {layout.height}"
+    role="img"
+    aria-label="A tall bottle with five glass divers in it"
+    on.pointerdown={if event.button == 0 { play.grip(:pointer(event.id)) }}
+    on.pointermove={}
+    on.pointerup={play.release(:pointer(event.id))}
+    on.pointercancel={play.release(:pointer(event.id))}
+    on.contextmenu.prevent={}
+  >
+    <Vessel water={play.bottle.water}></Vessel>
+    for name in Name.all { <Swimmer name={name}/> }
+  </svg>
+}
+
+view Swimmer(name: Name) {
+  live pose = play.motion.of_diver(name)
+  live team = play.bottle.team_of(name)
+
+  <g id="diver-{name.name}" class="diver" transform={translate(@pose.x, @pose.y)}>
+    <Figure
+      name={name}
+      bubble={@team.bubble_of(name, play.bottle.water)}
+      spin={@pose.spin}
+      is_sinking={@team.lift(play.bottle.water) < 0}
+    />
+  </g>
+}

@@ -1,0 +1,65 @@
+// The bottle on the page, what's being done to it, and the loop that keeps it moving.
+import ./picture/motion { Motion }
+import ./rules/bottle { Bottle }
+import ./rules/water { Squeeze, Water, coolest, hardest_squeeze, longest_step, warmest }
+
+// A hidden tab gets no frames, so a gap longer than this many milliseconds is cut short.
+const longest_gap = 250
+
+pub var bottle = Bottle()
+pub var motion = Motion(Bottle())
+
+// The bottle is squeezed for as long as any finger, mouse or key is holding it.
+pub type Grip = pointer(Int) | button_key
+var grips: List<Grip> = []
+
+// The squeeze that stays on when nothing is holding the bottle.
+pub var steady_squeeze: Squeeze = 0
+pub var is_warming = false
+
+pub live is_gripped = not @grips.is_empty()
+
+live wanted = Water {
+  squeeze: if @is_gripped { hardest_squeeze } else { @steady_squeeze },
+  temperature: if @is_warming { warmest } else { coolest },
+}
+
+pub fn grip(by: Grip) {
+  if not @grips.has(by) { @grips.push(by) }
+}
+
+pub fn release(by: Grip) { @grips.retain(other => other != by) }
+pub fn set_steady_squeeze(squeeze: Squeeze) { @steady_squeeze = squeeze }
+pub fn set_warming(is_on: Bool) { @is_warming = is_on }
+
+// A key that's let go in another window is never reported.
+task release_on_leaving {
+  loop {
+    await Window.wait_for(["blur"])
+    @grips.clear()
+  }
+}
+
+task run {
+  var last_frame = await next_frame_ms()
+  loop {
+    now = await next_frame_ms()
+    pass_time(min(now - last_frame, longest_gap))
+    last_frame = now
+  }
+}
+
+fn next_frame_ms() -> Int {
+  time = await Window.next_frame()
+  time.round().to_int() else panic("a frame's time is finite")
+}
+
+fn pass_time(milliseconds: Int) {
+  var left = milliseconds
+  while left > 0 {
+    step = min(left, longest_step)
+    @bottle.advance(@wanted, step)
+    @motion.follow(@bottle, step)
+    left -= step
+  }
+}
