@@ -34,5 +34,7 @@ body { background: var(--night); color: var(--cream) }
   background: var(--panel);
 }
 
-.panel h2 { font-size: 1.15rem }
+.panel h2 { margin: 0; font: 700 1.25rem / 1.2 var(--font-heading) }
 .panel p { margin: 0 }
+.panel > header { display: flex; justify-content: space-between; align-items: baseline; gap: 8px }
+.panel > header p { color: var(--faint); font-size: 0.87rem }

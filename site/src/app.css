@@ -16,4 +16,6 @@ header p { margin: 4px 0 0; color: var(--faint) }
 
 .stage { grid-area: stage; position: sticky; top: 14px; align-self: start }
 .frame { width: calc((100dvh - 28px) * 620 / 900); max-width: 100%; margin: auto }
-.bench { grid-area: bench; display: grid; gap: 12px; align-content: start }
+.bench { grid-area: bench }
+.story { grid-area: story }
+.bench, .story { display: grid; gap: 12px; align-content: start }

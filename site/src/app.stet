@@ -1,4 +1,5 @@
 import ./panels/controls { Controls }
+import ./panels/salvage { Salvage }
 import ./picture/scene { Scene }
 
 view Page() {
@@ -9,5 +10,6 @@ view Page() {
     </header>
     <div class="stage"><div class="frame"><Scene/></div></div>
     <div class="bench"><Controls/></div>
+    <div class="story"><Salvage/></div>
   </main>
 }

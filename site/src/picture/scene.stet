@@ -1,11 +1,16 @@
 // The picture of the bottle, and what a pointer can do in it.
 import ../play
+import ../rules/avenue { Building, Ornament }
 import ../rules/diver { Name }
 import ./figure { Figure }
 import ./layout { translate }
+import ./street { Street }
+import ./trinket { Trinket }
 import ./vessel { Vessel }
 
 pub view Scene() {
+  live lit = Building.all.filter(building => play.bottle.is_lit(building))
+
   <svg
     id="scene"
     viewBox="0 0 {layout.width} {layout.height}"
@@ -17,9 +22,18 @@ pub view Scene() {
     on.pointercancel={play.release(:pointer(event.id))}
     on.contextmenu.prevent={}
   >
-    <Vessel water={play.bottle.water}></Vessel>
+    <Vessel water={play.bottle.water}><Street lit={@lit}/></Vessel>
+    for ornament in Ornament.all { <Treasure ornament={ornament}/> }
     for name in Name.all { <Swimmer name={name}/> }
   </svg>
+}
+
+view Treasure(ornament: Ornament) {
+  live pose = play.motion.of_ornament(ornament)
+
+  <g id="ornament-{ornament.name}" transform={translate(@pose.x, @pose.y)}>
+    <Trinket ornament={ornament} has_ring={not play.bottle.is_home(ornament)}/>
+  </g>
 }
 
 view Swimmer(name: Name) {

@@ -19,7 +19,6 @@
 
 .palm { fill: #e9b48c }
 .finger { fill: none; stroke: #e9b48c; stroke-width: 17; stroke-linecap: round }
-.finger.behind { stroke: #d39a72 }
 .crease { fill: none; stroke: #c98d66; stroke-width: 2; stroke-linecap: round }
 .cuff { fill: #f3e3c3 }
 

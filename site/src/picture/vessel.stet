@@ -111,14 +111,14 @@ view Hands(water: Water) {
 }
 
 view Hand() {
-  <path class="finger behind" d="M-24 -10 Q-25 -40 -27 -60"/>
+  <path class="finger" d="M-24 -10 Q-24 -40 -27 -60"/>
   <path class="finger" d="M-9 -4 Q-8 -40 -14 -68"/>
   <path
     class="palm"
     d="M-1 -22 C2 10 2 34 -14 44 L-48 64 L-68 30 L-42 12 C-35 4 -33 -8 -33 -22 Q-17 -30 -1 -22 Z"
   />
   <path class="finger" d="M-30 18 Q-46 0 -49 -24"/>
-  <path class="crease" d="M-38 -12 Q-32 4 -22 10"/>
+  <path class="crease" d="M-38 -12 Q-32 4 -22 10 M-21 -62 Q-16 -42 -17 -26"/>
   <g transform="translate(-54 45) rotate(-30)">
     <rect fill="url(#sleeve)" x="-64" y="-27" width="58" height="54" rx="8"/>
     <rect class="cuff" x="-12" y="-24" width="16" height="48" rx="5"/>

@@ -18,3 +18,7 @@ pub table Ornament | label: Str | load: Int | home: Building {
   bell             | "bell"     | 950       | :belfry
   horse            | "horse"    | 1800      | :town_hall
 }
+
+pub fn Building.ornament(self) -> Ornament? {
+  Ornament.all.first_where(ornament => ornament.home == self)
+}

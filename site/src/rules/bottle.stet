@@ -91,6 +91,17 @@ pub fn Bottle.is_home(self, ornament: Ornament) -> Bool {
   @lanes[Int(ornament.home)].loose == Loose { ornament }
 }
 
+pub fn Bottle.home_count(self) -> Size { Ornament.all.count(ornament => @is_home(ornament)) }
+pub fn Bottle.is_restored(self) -> Bool { @home_count() == Ornament.all.size }
+
+// A building lights up when its ornament is home. The park has none, and waits for all the rest.
+pub fn Bottle.is_lit(self, building: Building) -> Bool {
+  match building.ornament() {
+    some(ornament) => @is_home(ornament)
+    none => @is_restored()
+  }
+}
+
 // Drops a team's cargo, if it has any. That falls to the nearest clear part of the street.
 pub fn Bottle.let_go(edit self, building: Building) {
   claim @team_over(building)?.cargo is none
