@@ -1,5 +1,5 @@
 import test_tabs { css, wait }
-import ./browsing { diver_depths, open_bottle, squeeze_for, steady, text_of }
+import ./browsing { diver_depths, drawn_at, open_bottle, squeeze_for, steady, text_of }
 
 with test_tabs
 
@@ -77,4 +77,16 @@ test "a press that slides off the button still ends when it's let go" {
   tab.pointer_up()
   wait(2s)
   expect text_of(tab, "#squeeze") == "0 kPa"
+}
+
+test "a line shows how deep is too deep, until the water is warmed" {
+  tab = open_bottle()
+  expect tab.count(css(".no-return")) == 0
+  squeeze_for(tab, 15s)
+
+  // Bruno has 3150 of air and needs 3050 for the bell. That 3.3% to spare lasts for 34 cm.
+  expect drawn_at(tab, ".no-return") == (4, 34)
+  tab.click("Warm the water")
+  wait(6s)
+  expect tab.count(css(".no-return")) == 0
 }

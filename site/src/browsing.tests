@@ -1,7 +1,7 @@
 // Helpers for the page tests.
 import test_tabs { BrowserTab, css, open_tab, wait }
 
-pub const steady = "Or keep a steady squeeze"
+pub const steady = "Slide for a steady squeeze."
 
 // The simulation takes the same small steps at any frame rate, and a low one is quicker to test.
 pub fn open_bottle() -> BrowserTab {

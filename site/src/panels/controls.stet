@@ -1,7 +1,8 @@
 // The two things that reach the whole bottle, which are the squeeze and the warmth.
 import icons { Icon }
 import ../play
-import ../rules/water { degree, hardest_squeeze, kilopascal }
+import ../rules/water { degree, kilopascal }
+import ./gauge { Gauge }
 
 pub view Controls() {
   <section class="panel" aria-label="The bottle">
@@ -18,16 +19,7 @@ pub view Controls() {
       <p>"Squeeze " <b id="squeeze">"{play.bottle.water.squeeze / kilopascal} kPa"</b></p>
       <p>"Water " <b id="temperature">"{play.bottle.water.temperature / degree} °C"</b></p>
     </div>
-    <label>
-      "Or keep a steady squeeze"
-      <input
-        type="range"
-        min="0"
-        max={hardest_squeeze / kilopascal}
-        value={play.steady_squeeze / kilopascal}
-        on.input={play.set_steady_squeeze(value * kilopascal)}
-      />
-    </label>
+    <Gauge/>
   </section>
 }
 

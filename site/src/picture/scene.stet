@@ -4,6 +4,7 @@ import ../rules/avenue { Building, Ornament }
 import ../rules/diver { Name }
 import ./figure { Figure }
 import ./layout { translate }
+import ./marks { NoReturn }
 import ./street { Street }
 import ./trinket { Trinket }
 import ./vessel { Vessel }
@@ -25,6 +26,7 @@ pub view Scene() {
     <Vessel water={play.bottle.water}><Street lit={@lit}/></Vessel>
     for ornament in Ornament.all { <Treasure ornament={ornament}/> }
     for name in Name.all { <Swimmer name={name}/> }
+    for team in play.bottle.teams() key team.leader() { <NoReturn team={team}/> }
   </svg>
 }
 

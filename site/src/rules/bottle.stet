@@ -56,6 +56,7 @@ pub fn Bottle.advance(edit self, wanted: Water, step: Step) {
   for i in 0..lane_count { @lanes[i].advance(Building.all[i], @water, step) }
 }
 
+pub fn Bottle.teams(self) -> List<Team> { @lanes.filter_map(lane => lane.team) }
 pub fn Bottle.team_over(self, building: Building) -> Team? { @lanes[Int(building)].team }
 
 // The building that a diver is over.

@@ -39,6 +39,7 @@ pub fn Team.floor(self) -> Depth { deepest(@divers.size, @cargo) }
 
 pub fn Team.is_at_top(self) -> Bool { @depth == 0 }
 pub fn Team.is_on_bottom(self) -> Bool { @depth == @floor() }
+pub fn Team.leader(self) -> Name { @divers[0].name }
 pub fn Team.lowest(self) -> Diver { @divers[@divers.size - 1] }
 pub fn Team.has(self, name: Name) -> Bool { @divers.any(diver => diver.name == name) }
 
@@ -83,6 +84,13 @@ pub fn Team.displaced(self, water: Water) -> Int {
 }
 
 pub fn Team.lift(self, water: Water) -> Int { @displaced(water) - @load() }
+
+// The lift that the team would have at another depth.
+pub fn Team.lift_at(self, water: Water, depth: Depth) -> Int {
+  require depth <= @floor()
+
+  Team { ..self, depth }.lift(water)
+}
 
 // The first rule. A team rises just when it displaces more than its load, and sinks just when it
 // displaces less, unless the surface or the street is in the way.

@@ -1,0 +1,6 @@
+text { font-size: 13px; font-weight: 700; text-anchor: middle }
+
+.no-return { pointer-events: none }
+.no-return path { fill: none; stroke: var(--tint); stroke-width: 2.5; stroke-dasharray: 6 4 }
+.no-return .arrow { stroke-width: 2; stroke-dasharray: none }
+.no-return text { fill: var(--cream); stroke: #0e2f5c; stroke-width: 3; paint-order: stroke }
