@@ -1,4 +1,5 @@
 import ./panels/controls { Controls }
+import ./panels/inspector { Inspector }
 import ./panels/salvage { Salvage }
 import ./picture/scene { Scene }
 
@@ -9,7 +10,7 @@ view Page() {
       <p>"Five glass divers, one sunken avenue, and the reason things float."</p>
     </header>
     <div class="stage"><div class="frame"><Scene/></div></div>
-    <div class="bench"><Controls/></div>
+    <div class="bench"><Controls/><Inspector/></div>
     <div class="story"><Salvage/></div>
   </main>
 }

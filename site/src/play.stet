@@ -1,6 +1,7 @@
 // The bottle on the page, what's being done to it, and the loop that keeps it moving.
 import ./picture/motion { Motion }
 import ./rules/bottle { Bottle }
+import ./rules/diver { Name }
 import ./rules/water { Squeeze, Water, coolest, hardest_squeeze, longest_step, warmest }
 
 // A hidden tab gets no frames, so a gap longer than this many milliseconds is cut short.
@@ -8,6 +9,9 @@ const longest_gap = 250
 
 pub var bottle = Bottle()
 pub var motion = Motion(Bottle())
+
+// The diver who's being looked at.
+pub var chosen = Name.pip
 
 // The bottle is squeezed for as long as any finger, mouse or key is holding it.
 pub type Grip = pointer(Int) | button_key
@@ -31,6 +35,8 @@ pub fn grip(by: Grip) {
 pub fn release(by: Grip) { @grips.retain(other => other != by) }
 pub fn set_steady_squeeze(squeeze: Squeeze) { @steady_squeeze = squeeze }
 pub fn set_warming(is_on: Bool) { @is_warming = is_on }
+
+pub fn choose(name: Name) { @chosen = name }
 
 // A key that's let go in another window is never reported.
 task release_on_leaving {

@@ -3,6 +3,7 @@ import ../picture/trinket { Trinket }
 import ../play
 import ../rules/avenue { Ornament }
 import ../rules/bottle { Bottle }
+import ../words { milligrams }
 
 fn whereabouts(bottle: Bottle, ornament: Ornament) -> Text {
   place = bottle.place_of(ornament)
@@ -28,7 +29,7 @@ pub view Salvage() {
           </svg>
           <div>
             "The {ornament.home.label}’s {ornament.label} "
-            <small>"{ornament.load.with_commas()} mg in water"</small>
+            <small>"{milligrams(ornament.load)} in water"</small>
           </div>
           <span class="whereabouts">{whereabouts(play.bottle, ornament)}</span>
         </li>

@@ -12,9 +12,11 @@ fn bubble_height(name: Name, volume: Int) -> F64 {
   neutral_height * F64(volume) / F64(name.weight - name.glass_volume)
 }
 
-// The height at which a bubble of this volume ends.
-pub fn water_line(name: Name, volume: Int) -> F64 {
-  belly_top + glass_thickness + bubble_height(name, volume)
+// The height at which a bubble of this volume would end, if it fits in the diver.
+pub fn water_line(name: Name, volume: Int) -> F64? {
+  height = bubble_height(name, volume)
+  fits = 0.0 <= height <= belly_height - 2.0 * glass_thickness
+  if fits { belly_top + glass_thickness + height } else { none }
 }
 
 pub view Figure(name: Name, bubble: Int, spin: F64 = 0.0, is_sinking: Bool = false) {

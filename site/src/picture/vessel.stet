@@ -120,7 +120,7 @@ view Hand() {
   <path class="finger" d="M-30 18 Q-46 0 -49 -24"/>
   <path class="crease" d="M-38 -12 Q-32 4 -22 10 M-21 -62 Q-16 -42 -17 -26"/>
   <g transform="translate(-54 45) rotate(-30)">
-    <rect fill="url(#sleeve)" x="-64" y="-27" width="58" height="54" rx="8"/>
+    <rect fill="url(#sleeve)" x="-52" y="-27" width="46" height="54" rx="8"/>
     <rect class="cuff" x="-12" y="-24" width="16" height="48" rx="5"/>
   </g>
 }

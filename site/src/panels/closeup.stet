@@ -1,0 +1,93 @@
+// A diver seen close up, beside a pair of scales that shows why it's going up or down.
+import ../picture/figure { Figure, water_line }
+import ../picture/layout { translate }
+import ../picture/trinket { Trinket }
+import ../rules/diver { Name }
+import ../rules/team { Team }
+import ../rules/water { Water, centimeter }
+import ../words { milligrams, milliliters }
+
+const pivot_x = 232.0
+const pivot_y = 30.0
+const arm = 58.0
+const greatest_dip = 17.0
+
+pub view Closeup(name: Name, team: Team, water: Water) {
+  live bubble = team.bubble_of(name, water)
+
+  <svg viewBox="0 0 340 140" role="img" aria-label="{name.label}, and a pair of scales">
+    <g transform="translate(48 8) scale(1.45)">
+      <Figure name={name} bubble={@bubble} is_sinking={team.lift(water) < 0}/>
+      <FloatLine name={name} needed={@bubble - team.lift(water)}/>
+    </g>
+    <Scales team={team} displaced={team.displaced(water)}/>
+  </svg>
+  <dl>
+    <div>
+      <dt id="depth">"Air at {team.depth_of(team.position_of(name)) / centimeter} cm"</dt>
+      <dd id="bubble">{milliliters(@bubble)}</dd>
+    </div>
+    <div><dt>"Load"</dt><dd id="load">{milligrams(team.load())}</dd></div>
+    <div>
+      <dt>"Water pushed aside"</dt><dd id="displaced">{milligrams(team.displaced(water))}</dd>
+    </div>
+  </dl>
+}
+
+// The team floats while this diver's air reaches past the line.
+view FloatLine(name: Name, needed: Int) {
+  if water_line(name, needed) is some(y) {
+    <g class="float-line" transform={translate(0.0, y)}>
+      <path d="M-21 0 H38"/>
+      <text x="38" y="-3">"sinks"</text>
+      <text x="38" y="8">"floats"</text>
+    </g>
+  }
+}
+
+view Scales(team: Team, displaced: Int) {
+  // The scales are most sensitive when they're nearly level, which is when it matters.
+  live excess = F64(displaced - team.load()) / F64(team.load())
+  live dip = greatest_dip * @excess / (@excess.abs() + 0.03)
+
+  <path class="stand" d="M{pivot_x} {pivot_y} V133 m-18 0 h36"/>
+  <Pan id="load-pan" x={pivot_x - arm} y={pivot_y - @dip}><Load team={team}/></Pan>
+  <Pan id="water-pan" x={pivot_x + arm} y={pivot_y + @dip}>
+    <Beaker level={23.0 * (1.0 + @excess)}/>
+  </Pan>
+  <path class="beam" d="M{pivot_x - arm} {pivot_y - @dip} L{pivot_x + arm} {pivot_y + @dip}"/>
+  <circle class="pivot" cx={pivot_x} cy={pivot_y} r="5"/>
+}
+
+view Pan(id: HtmlName, x: F64, y: F64, children: view()) {
+  <g id={id} transform={translate(x, y + 74.0)}>
+    <path class="strings" d="M-38 0 L0 -74 L38 0"/>
+    children()
+    <path class="pan" d="M-40 0 H40 q-10 11 -40 11 t-40 -11"/>
+  </g>
+}
+
+// The load is a marble for each diver's glass, and then the cargo.
+view Load(team: Team) {
+  live width = 11.0 * F64(team.divers.size - 1) + (if team.cargo is none { 0.0 } else { 22.0 })
+
+  for position, diver in team.divers {
+    radius = 6.0 + F64(diver.name.weight) / 800.0
+    <circle
+      class="marble tint-{diver.name.name}"
+      cx={11.0 * F64(position) - @width / 2.0}
+      cy={-radius}
+      r={radius}
+    />
+  }
+  if team.cargo is some(ornament) {
+    <g transform="{translate(@width / 2.0, -32.0)} scale(0.6)">
+      <Trinket ornament={ornament} has_ring={false}/>
+    </g>
+  }
+}
+
+view Beaker(level: F64) {
+  <rect class="poured" x="-15" y={-level} width="30" height={level}/>
+  <path class="beaker" d="M-18 -37 l2 3 V-1 H16 V-34 l2 -3"/>
+}

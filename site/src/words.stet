@@ -1,0 +1,40 @@
+// The sentences that say what a team is doing, and why.
+import ./rules/forecast { plight }
+import ./rules/team { Team }
+import ./rules/water { Water }
+
+pub fn names(team: Team) -> Text {
+  labels = team.divers.map(diver => diver.name.label)
+  last = labels.size - 1
+  if last == 0 { labels[0] } else { "{labels[..last].join(", ")} and {labels[last]}" }
+}
+
+pub fn headline(team: Team, water: Water) -> Text {
+  verb = if team.divers.size == 1 { "is" } else { "are" }
+  doing = match plight(team, water) {
+    :floating => "floating"
+    :rising => "rising"
+    :hovering => "hovering"
+    :sinking => "sinking"
+    :held_down => "on the bottom"
+    :needs_warmth => "stuck"
+    :overloaded => "anchored"
+  }
+
+  "{names(team)} {verb} {doing}."
+}
+
+pub fn reason(team: Team, water: Water) -> Text {
+  match plight(team, water) {
+    :floating => "Fully under, the water pushed aside is enough to hold up the load."
+    :rising => "The water pushed aside weighs more than the load."
+    :hovering => "The water pushed aside weighs exactly as much as the load."
+    :sinking => "The load weighs more than the water pushed aside."
+    :held_down => "Stop squeezing, and the air will swell again."
+    :needs_warmth => "Down here the air is too small, even with no squeeze. Warm the water."
+    :overloaded => "Even warmth won’t lift this. Let it go, then add air or hook on a friend."
+  }
+}
+
+pub fn milligrams(weight: Int) -> Text { "{weight.with_commas()} mg" }
+pub fn milliliters(volume: Int) -> Text { "{(F64(volume) / 1000.0).to_fixed(2)} ml" }
