@@ -1,39 +1,20 @@
-.gauge { position: relative }
-.pins { position: relative; height: 30px; margin: 0 10px }
+.track { position: relative; display: grid; gap: 6px; margin: 0 10px 0 46px; padding: 3px 0 12px; border-bottom: 3px solid var(--edge) }
 
-.pin {
-  position: absolute;
-  min-width: 20px;
-  padding: 0 4px;
-  translate: -50%;
-  border-radius: 10px;
-  background: var(--tint);
-  color: var(--night);
-  font: 700 12px / 20px var(--font-sans);
-  text-align: center;
-  transition: left 0.25s linear;
-}
+.bar { position: relative; height: 7px; border-radius: 0 4px 4px 0; background: var(--tint); transition: width 0.25s linear }
+.bar span { position: absolute; left: -46px; color: var(--tint); font-size: 12px; line-height: 7px }
 
-.pin::after {
-  content: "";
-  position: absolute;
-  top: 100%;
-  left: calc(50% - 1px);
-  width: 2px;
-  height: 18px;
-  background: var(--tint);
-}
+/* A bar that no squeeze can pass runs off the end of the scale. */
+.unsinkable::after { content: ""; position: absolute; inset: 0 -16px 0 95%; background: linear-gradient(90deg, var(--tint) 50%, transparent) }
 
-.track { height: 8px; margin: 0 10px; overflow: hidden; border-radius: 4px; background: var(--edge) }
-.fill { height: 100%; background: var(--aqua) }
+.fill { position: absolute; inset: 0 auto -3px 0; background: #0b152699; border-bottom: 3px solid var(--aqua); box-shadow: 1px 0 var(--cream), inset -1px 0 var(--cream) }
 
-/* The slider lies over the gauge, and only its thumb shows. */
+/* The slider lies along the foot of the gauge, and only its thumb shows. */
 input {
-  position: absolute;
-  top: 16px;
-  width: 100%;
+  position: relative;
+  display: block;
+  width: calc(100% - 36px);
   height: 36px;
-  margin: 0;
+  margin: -20px 0 -4px 36px;
   padding: 0;
   appearance: none;
   background: none;
@@ -56,5 +37,5 @@ input::-webkit-slider-thumb {
 
 input::-moz-range-thumb { width: 20px; height: 20px; border: 0; background: var(--cream) }
 
-p { padding-top: 10px; color: var(--faint); font-size: 0.85rem; text-align: center }
+p { color: var(--faint); font-size: 0.83rem; text-align: center }
 label { display: inline; font: inherit; color: inherit }

@@ -1,19 +1,17 @@
-// The one squeeze that everybody feels, with a pin where it starts to sink each team.
+// Each diver has a bar for the squeeze that it can stand, and the one squeeze sweeps across them
+// all.
 import ../play
+import ../rules/diver { Name }
 import ../rules/forecast { most_kilopascals, sinking_squeeze }
-import ../rules/team { Team }
 import ../rules/water { hardest_squeeze, kilopascal }
+
+fn percent(squeeze: Int) -> F64 { F64(squeeze) * 100.0 / F64(hardest_squeeze) }
 
 pub view Gauge() {
   <div class="gauge">
-    <div class="pins" aria-hidden="true">
-      for team in play.bottle.teams() key team.leader() { <Pin team={team}/> }
-    </div>
-    <div class="track">
-      <div
-        class="fill"
-        style.width="{F64(play.bottle.water.squeeze) * 100.0 / F64(hardest_squeeze)}%"
-      ></div>
+    <div class="track" aria-hidden="true">
+      for name in Name.all { <Bar name={name}/> }
+      <div class="fill" style.width="{percent(play.bottle.water.squeeze)}%"></div>
     </div>
     <input
       id="steady"
@@ -24,17 +22,18 @@ pub view Gauge() {
       value={play.steady_squeeze / kilopascal}
       on.input={play.set_steady_squeeze(value * kilopascal)}
     />
-    <p><label for="steady">"Slide for a steady squeeze."</label> " Divers sink at their pins."</p>
+    <p><label for="steady">"Slide for a steady squeeze."</label> " Past its bar, a diver sinks."</p>
   </div>
 }
 
-view Pin(team: Team) {
-  if sinking_squeeze(team, play.bottle.water) is some(squeeze) {
-    <span
-      class="pin tint-{team.leader().name}"
-      style.left="{F64(squeeze) * 100.0 / F64(most_kilopascals)}%"
-    >
-      for diver in team.divers { {diver.name.label.first_bytes(1)} }
-    </span>
-  }
+view Bar(name: Name) {
+  live limit = sinking_squeeze(play.bottle.team_of(name), play.bottle.water)
+
+  <div
+    class="bar tint-{name.name}"
+    class.unsinkable={@limit is none}
+    style.width="{percent((@limit else most_kilopascals) * kilopascal)}%"
+  >
+    <span>{name.label}</span>
+  </div>
 }
