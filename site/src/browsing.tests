@@ -1,5 +1,5 @@
 // Helpers for the page tests.
-import test_tabs { BrowserTab, css, open_tab, wait }
+import test_tabs { BrowserTab, css, open_tab, role, wait }
 
 pub const steady = "Slide for a steady squeeze."
 
@@ -30,4 +30,18 @@ fn whole(number: F64) -> Int { number.round().to_int() else panic("not a number"
 
 pub fn diver_depths(tab: BrowserTab) -> List<Int> {
   ["pip", "mabel", "otto", "juno", "bruno"].map(name => drawn_at(tab, "#diver-{name}").1)
+}
+
+// Mabel has the cat, Otto the lantern and Juno the postbox. Bruno is stuck below with the bell.
+pub fn first_dive() -> BrowserTab {
+  tab = open_bottle()
+  squeeze_for(tab, 15s)
+  wait(15s)
+  tab
+}
+
+pub fn hook(tab: BrowserTab, lower: Str, upper: Str) {
+  tab.click(role(:tab, lower))
+  tab.click("Hook under…")
+  tab.click(role(:menuitem, upper))
 }

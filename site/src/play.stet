@@ -1,7 +1,8 @@
 // The bottle on the page, what's being done to it, and the loop that keeps it moving.
 import ./picture/motion { Motion }
-import ./rules/bottle { Bottle }
-import ./rules/diver { Name }
+import ./rules/avenue { Building }
+import ./rules/bottle { Bottle, Side }
+import ./rules/diver { Name, Trim }
 import ./rules/water { Squeeze, Water, coolest, hardest_squeeze, longest_step, warmest }
 
 // A hidden tab gets no frames, so a gap longer than this many milliseconds is cut short.
@@ -37,6 +38,16 @@ pub fn set_steady_squeeze(squeeze: Squeeze) { @steady_squeeze = squeeze }
 pub fn set_warming(is_on: Bool) { @is_warming = is_on }
 
 pub fn choose(name: Name) { @chosen = name }
+pub fn trim(name: Name, amount: Trim) { @bottle.trim(name, amount) }
+pub fn move(from: Building, to: Building) { @bottle.move(from, to) }
+pub fn hook(lower: Building, upper: Building) { @bottle.hook(lower, upper) }
+pub fn unhook(building: Building) { @bottle.unhook(building) }
+pub fn let_go(building: Building) { @bottle.let_go(building) }
+
+pub fn nudge(name: Name, side: Side) {
+  from = @bottle.lane_of(name)
+  if @bottle.next_lane(from, side) is some(to) { move(from, to) }
+}
 
 // A key that's let go in another window is never reported.
 task release_on_leaving {

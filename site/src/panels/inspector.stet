@@ -4,6 +4,7 @@ import ../play
 import ../rules/diver { Name }
 import ../words
 import ./closeup { Closeup }
+import ./handling { Handling }
 
 pub view Inspector() {
   live team = play.bottle.team_of(play.chosen)
@@ -22,6 +23,7 @@ pub view Inspector() {
     <tabs.Panel id="divers" class="details">
       <Closeup name={play.chosen} team={@team} water={@water}/>
       <p id="verdict"><b>{words.headline(@team, @water)}</b> " {words.reason(@team, @water)}"</p>
+      <Handling name={play.chosen}/>
     </tabs.Panel>
   </section>
 }

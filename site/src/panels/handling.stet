@@ -1,0 +1,88 @@
+// What fingers can do to one diver. Only letting go works when it's down.
+import icons { Icon }
+import widgets/menus
+import ../play
+import ../rules/avenue { Building }
+import ../rules/bottle { Side }
+import ../rules/diver { Name, least_trim, most_trim }
+import ../rules/forecast { sinking_squeeze }
+import ../words
+
+pub view Handling(name: Name) {
+  live team = play.bottle.team_of(name)
+  live building = play.bottle.lane_of(name)
+
+  <Trimmer key={name} name={name}/>
+  <div class="along">
+    <MoveButton name={name} side={:left}><Icon name={icons.arrow_left}/></MoveButton>
+    <p id="over">
+      "Over the " <b>{@building.label}</b>
+      if not @team.is_at_top() { ", out of reach" }
+    </p>
+    <MoveButton name={name} side={:right}><Icon name={icons.arrow_right}/></MoveButton>
+  </div>
+  <div class="hooks">
+    <HookMenu lower={@building}/>
+    <button disabled={not play.bottle.can_unhook(@building)} on.click={play.unhook(@building)}>
+      <Icon name={icons.unlink}/>
+      if @team.divers.size > 1 { "Unhook {@team.lowest().name.label}" } else { "Unhook" }
+    </button>
+    <button class="drop" disabled={@team.cargo is none} on.click={play.let_go(@building)}>
+      <Icon name={icons.arrow_down_to_line}/>
+      if @team.cargo is some(ornament) {
+        "Let go of the {ornament.label}"
+      } else {
+        "Nothing to let go of"
+      }
+    </button>
+  </div>
+}
+
+view Trimmer(name: Name) {
+  live team = play.bottle.team_of(name)
+  live diver = @team.member(name)
+
+  <div class="trimmer">
+    <label for="trim">"Trim the bubble"</label>
+    <span id="sinks-at">
+      match sinking_squeeze(@team, play.bottle.water) {
+        some(0) => "Sinks with no squeeze"
+        some(squeeze) => "Sinks at {squeeze} kPa"
+        none => "Too warm to sink"
+      }
+    </span>
+    <input
+      id="trim"
+      type="range"
+      min={least_trim}
+      max={most_trim}
+      aria-valuetext={words.milliliters(@diver.air())}
+      disabled={not @team.is_at_top()}
+      value={@diver.trim}
+      on.input={play.trim(name, value)}
+    />
+  </div>
+}
+
+view MoveButton(name: Name, side: Side, children: view()) {
+  <button
+    class="icon"
+    aria-label="Move {side.name}"
+    disabled={play.bottle.next_lane(play.bottle.lane_of(name), side) is none}
+    on.click={play.nudge(name, side)}
+  >
+    children()
+  </button>
+}
+
+view HookMenu(lower: Building) {
+  live uppers = Building.all.filter(upper => play.bottle.can_hook(lower, upper))
+
+  <menus.Menu disabled={@uppers.is_empty()}>
+    view label() { <Icon name={icons.link}/> "Hook under…" }
+    for upper in @uppers {
+      team = play.bottle.team_over(upper) else continue
+      <menus.MenuItem on.click={play.hook(lower, upper)}>{team.lowest().name.label}</menus.MenuItem>
+    }
+  </menus.Menu>
+}
