@@ -4,3 +4,9 @@ text { font-size: 13px; font-weight: 700; text-anchor: middle }
 .no-return path { fill: none; stroke: var(--tint); stroke-width: 2.5; stroke-dasharray: 6 4 }
 .no-return .arrow { stroke-width: 2; stroke-dasharray: none }
 .no-return text { fill: var(--cream); stroke: #0e2f5c; stroke-width: 3; paint-order: stroke }
+
+.name-tag { fill: var(--tint) }
+.lane { fill: #fff; opacity: 0.13 }
+.plaque { fill: var(--cream) }
+#drop { fill: var(--night); font-size: 15px }
+.outline { opacity: 0.75; cursor: grabbing }

@@ -8,3 +8,5 @@ svg {
   -webkit-user-select: none;
   -webkit-tap-highlight-color: transparent;
 }
+
+.handle { cursor: grab }

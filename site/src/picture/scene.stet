@@ -1,10 +1,11 @@
 // The picture of the bottle, and what a pointer can do in it.
+import ../gestures
 import ../play
 import ../rules/avenue { Building, Ornament }
 import ../rules/diver { Name }
 import ./figure { Figure }
 import ./layout { translate }
-import ./marks { NoReturn }
+import ./marks { Dragged, NameTag, NoReturn }
 import ./street { Street }
 import ./trinket { Trinket }
 import ./vessel { Vessel }
@@ -17,23 +18,35 @@ pub view Scene() {
     viewBox="0 0 {layout.width} {layout.height}"
     role="img"
     aria-label="A tall bottle with five glass divers in it"
-    on.pointerdown={if event.button == 0 { play.grip(:pointer(event.id)) }}
-    on.pointermove={}
-    on.pointerup={play.release(:pointer(event.id))}
-    on.pointercancel={play.release(:pointer(event.id))}
+    on.pointerdown={gestures.begin(event)}
+    on.pointermove={gestures.follow(event)}
+    on.pointerup={gestures.finish(event)}
+    on.pointercancel={gestures.cancel(event)}
     on.contextmenu.prevent={}
   >
+    <radialGradient id="spotlight">
+      <stop offset="0.3" stop-color="#fff" stop-opacity="0.35"/>
+      <stop offset="1" stop-color="#fff" stop-opacity="0"/>
+    </radialGradient>
     <Vessel water={play.bottle.water}><Street lit={@lit}/></Vessel>
     for ornament in Ornament.all { <Treasure ornament={ornament}/> }
     for name in Name.all { <Swimmer name={name}/> }
-    for team in play.bottle.teams() key team.leader() { <NoReturn team={team}/> }
+    for team in play.bottle.teams() key team.leader() {
+      <NameTag team={team}/>
+      <NoReturn team={team}/>
+    }
+    if gestures.ghost is some(ghost) { <Dragged ghost={ghost}/> }
   </svg>
 }
 
 view Treasure(ornament: Ornament) {
   live pose = play.motion.of_ornament(ornament)
 
-  <g id="ornament-{ornament.name}" transform={translate(@pose.x, @pose.y)}>
+  <g
+    id="ornament-{ornament.name}"
+    class.handle={play.bottle.place_of(ornament).hold is :on_hook(_)}
+    transform={translate(@pose.x, @pose.y)}
+  >
     <Trinket ornament={ornament} has_ring={not play.bottle.is_home(ornament)}/>
   </g>
 }
@@ -42,7 +55,8 @@ view Swimmer(name: Name) {
   live pose = play.motion.of_diver(name)
   live team = play.bottle.team_of(name)
 
-  <g id="diver-{name.name}" class="diver" transform={translate(@pose.x, @pose.y)}>
+  <g id="diver-{name.name}" class="handle" transform={translate(@pose.x, @pose.y)}>
+    if name == play.chosen { <ellipse fill="url(#spotlight)" cy="42" rx="42" ry="62"/> }
     <Figure
       name={name}
       bubble={@team.bubble_of(name, play.bottle.water)}

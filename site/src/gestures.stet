@@ -1,0 +1,69 @@
+// Presses in the picture. One on a diver chooses it and may drag it, a tap on its cargo drops that,
+// and a press anywhere else squeezes the bottle.
+import ./picture/aim { Drop, Handle, drop_at, handle_at }
+import ./picture/layout { Point }
+import ./play
+
+// A press that moves less than this is a tap.
+const least_drag = 12.0
+
+// `ring` is where the team's top ring was when it was pressed.
+data Press { pointer: Int, handle: Handle, ring: Point, start: Point, dragged_to: Point? = none }
+
+var press: Press? = none
+
+// Only an outline follows the pointer. The team itself goes on obeying the water until it's
+// dropped.
+pub data Ghost { handle: Handle, ring: Point, drop: Drop? }
+
+pub live ghost: Ghost? = if @press is some(press) { ghost_of(press) } else { none }
+
+fn ghost_of(held: Press) -> Ghost? {
+  ring = held.ring + (try held.dragged_to) - held.start
+  if not play.bottle.team_of(held.handle.diver).is_at_top() { return none }
+  Ghost { handle: held.handle, ring, drop: drop_at(play.bottle, held.handle.diver, ring) }
+}
+
+// An event gives pixels on the screen, and the picture may be drawn at any size.
+fn point_of(event: PointerEvent) -> Point {
+  Point { x: event.x, y: event.y } * (layout.width / event.width)
+}
+
+pub fn begin(event: PointerEvent) {
+  if event.button != 0 { return }
+  start = point_of(event)
+  handle = handle_at(play.bottle, play.motion, start) else {
+    play.grip(:pointer(event.id))
+    return
+  }
+
+  if @press is some(press) and press.pointer != event.id { return }
+  pose = play.motion.of_diver(play.bottle.team_of(handle.diver).leader())
+  play.choose(handle.diver)
+  @press = Press { pointer: event.id, handle, ring: Point { x: pose.x, y: pose.y }, start }
+}
+
+pub fn follow(event: PointerEvent) {
+  point = point_of(event)
+  if edit @press is some(press) and press.pointer == event.id {
+    has_left = (point - press.start).length() > least_drag
+    if has_left or press.dragged_to is not none { press.dragged_to = point }
+  }
+}
+
+pub fn finish(event: PointerEvent) {
+  if @press is some(press) and press.pointer == event.id { carry_out(press) }
+  cancel(event)
+}
+
+pub fn cancel(event: PointerEvent) {
+  play.release(:pointer(event.id))
+  if @press?.pointer == event.id { @press = none }
+}
+
+fn carry_out(held: Press) {
+  from = play.bottle.lane_of(held.handle.diver)
+  if held.dragged_to is none and held.handle.is_cargo { play.let_go(from) }
+  drop = ghost_of(held)?.drop else return
+  if drop.is_hooking { play.hook(from, drop.building) } else { play.move(from, drop.building) }
+}

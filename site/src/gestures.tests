@@ -1,0 +1,75 @@
+import test_tabs { BrowserTab, css, wait }
+import ./browsing { drawn_at, first_dive, open_bottle, steady, text_of }
+
+with test_tabs
+
+fn drag(tab: BrowserTab, from: (F64, F64), to: (F64, F64)) {
+  tab.point_at(css("#scene"), from.0, from.1)
+  tab.pointer_down()
+  tab.point_at(css("#scene"), to.0, to.1)
+}
+
+fn drop(tab: BrowserTab) {
+  tab.pointer_up()
+  wait(2s)
+}
+
+test "dragging a diver along the top swaps it with another, and doesn't squeeze" {
+  tab = open_bottle()
+  drag(tab, (280.0, 230.0), (165.0, 240.0))
+  wait(1s)
+  expect text_of(tab, "#drop, #squeeze") == "Move over the inn | 0 kPa"
+  drop(tab)
+  expect drawn_at(tab, "#diver-otto") == (0, 0) and drawn_at(tab, "#diver-pip") == (2, 0)
+  expect text_of(tab, "#verdict b") == "Otto is floating." and tab.count(css(".outline")) == 0
+}
+
+test "dragging a diver under another hooks them together" {
+  tab = open_bottle()
+  drag(tab, (280.0, 230.0), (400.0, 320.0))
+  expect text_of(tab, "#drop") == "Hook under Bruno"
+  drop(tab)
+  expect drawn_at(tab, "#diver-otto") == (4, 14)
+  expect text_of(tab, ".name-tag") == "Pip | Mabel | Juno | Bruno +1"
+}
+
+test "a diver that's dropped outside the bottle stays where it was" {
+  tab = open_bottle()
+  drag(tab, (280.0, 230.0), each((580.0, 230.0), (460.0, 20.0)))
+  drop(tab)
+  expect drawn_at(tab, "#diver-otto") == (2, 0)
+}
+
+test "a diver that sinks during a drag slips out of it" {
+  tab = open_bottle()
+  tab.type(steady, "20")
+  drag(tab, (160.0, 230.0), (460.0, 230.0))
+  expect tab.count(css(".outline")) == 1
+  wait(3s)
+  expect tab.count(css(".outline")) == 0
+  drop(tab)
+  expect drawn_at(tab, "#diver-pip").0 == 0
+}
+
+test "a second finger can't take over a drag, and an interrupted one moves nobody" {
+  tab = open_bottle()
+  tab.finger_down(css("#scene"), 160.0, 230.0)
+  tab.finger_move(css("#scene"), 460.0, 230.0)
+  tab.finger_down(css("#scene"), 280.0, 230.0, finger: 2)
+  tab.finger_up(finger: 2)
+  expect text_of(tab, "#drop") == "Move over the park"
+  tab.cancel_touch()
+  wait(1s)
+  expect drawn_at(tab, "#diver-pip") == (0, 0) and tab.count(css(".outline")) == 0
+}
+
+test "dragging an ornament carries its diver along, and tapping it lets it go" {
+  tab = first_dive()
+  drag(tab, (280.0, 305.0), (160.0, 305.0))
+  drop(tab)
+  expect drawn_at(tab, "#ornament-lantern") == (0, 14)
+  drag(tab, (160.0, 305.0), (163.0, 307.0))
+  drop(tab)
+  wait(2s)
+  expect text_of(tab, ".building.lit") == "inn"
+}
