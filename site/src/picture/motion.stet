@@ -64,7 +64,7 @@ fn target_in(team: Team, position: Int, building: Building, seconds: F64) -> Tar
     x: lane_x(building),
     y: depth_y(depth) + ripple * ripple_height,
     lowest_y: depth_y(depth + team.floor() - team.depth),
-    is_under_way: not team.is_at_top() and not team.is_on_bottom(),
+    is_under_way: team.is_adrift(),
   }
 }
 

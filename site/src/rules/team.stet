@@ -39,6 +39,7 @@ pub fn Team.floor(self) -> Depth { deepest(@divers.size, @cargo) }
 
 pub fn Team.is_at_top(self) -> Bool { @depth == 0 }
 pub fn Team.is_on_bottom(self) -> Bool { @depth == @floor() }
+pub fn Team.is_adrift(self) -> Bool { not @is_at_top() and not @is_on_bottom() }
 pub fn Team.leader(self) -> Name { @divers[0].name }
 pub fn Team.lowest(self) -> Diver { @divers[@divers.size - 1] }
 pub fn Team.has(self, name: Name) -> Bool { @divers.any(diver => diver.name == name) }

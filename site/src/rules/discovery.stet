@@ -1,0 +1,60 @@
+// The things that there are to find out, and how to tell when each has been seen.
+import json { Json }
+import ./bottle { Bottle }
+import ./diver { Name }
+import ./team { Team }
+import ./water { Step, Water }
+
+pub type Discovery =
+  | sinking
+  | one_by_one
+  | lifting
+  | warming
+  | delivering
+  | trimming
+  | teamwork
+  | hovering
+  | restoring
+
+pub Discovery is Json
+
+pub const hover_seconds = 15
+
+// For each diver, the milliseconds since it last touched the top or the bottom.
+pub type Lookout { adrift: List<Int> }
+
+pub fn Lookout.new() -> Lookout { Lookout { adrift: List.filled(Name.all.size, 0) } }
+
+pub fn Lookout.watch(edit self, bottle: Bottle, step: Step) {
+  for i, name in Name.all {
+    @adrift[i] = if bottle.team_of(name).is_adrift() { @adrift[i] + step } else { 0 }
+  }
+}
+
+pub fn Lookout.seconds_adrift(self) -> Int { (@adrift.max() else 0) / 1000 }
+
+pub fn Lookout.sees(self, discovery: Discovery, bottle: Bottle) -> Bool {
+  teams = bottle.teams()
+  match discovery {
+    :sinking => teams.any(team => team.is_on_bottom())
+    :one_by_one => teams.all(team => not team.is_at_top())
+    :lifting => teams.any(team => team.is_at_top() and team.cargo is not none)
+    :warming => teams.any(team => is_saved_by_warmth(team, bottle.water))
+    :delivering => bottle.home_count() > 0
+    :trimming => does_bruno_go_first(bottle)
+    :teamwork => teams.any(team => team.is_at_top() and team.cargo == :horse)
+    :hovering => @seconds_adrift() >= hover_seconds
+    :restoring => bottle.is_restored()
+  }
+}
+
+fn is_saved_by_warmth(team: Team, water: Water) -> Bool {
+  team.is_adrift() and team.lift(water) > 0 and team.lift(Water {}) <= 0
+}
+
+// It doesn't count if he's only down because of what he's carrying.
+fn does_bruno_go_first(bottle: Bottle) -> Bool {
+  (bruno, pip) = (bottle.team_of(:bruno), bottle.team_of(:pip))
+  is_leaner = bruno.member(:bruno).trim < pip.member(:pip).trim
+  is_leaner and pip.is_at_top() and bruno.cargo is none and bruno.lift(bottle.water) < 0
+}
