@@ -38,3 +38,5 @@ body { background: var(--night); color: var(--cream) }
 .panel p { margin: 0 }
 .panel > header { display: flex; justify-content: space-between; align-items: baseline; gap: 8px }
 .panel > header p { color: var(--faint); font-size: 0.87rem }
+
+.toasts { --toasts-inset: auto auto 1rem 1rem }

@@ -1,4 +1,6 @@
+import widgets/toasts
 import ./panels/controls { Controls }
+import ./panels/guide { Guide }
 import ./panels/inspector { Inspector }
 import ./panels/salvage { Salvage }
 import ./picture/scene { Scene }
@@ -11,6 +13,7 @@ view Page() {
     </header>
     <div class="stage"><div class="frame"><Scene/></div></div>
     <div class="bench"><Controls/><Inspector/></div>
-    <div class="story"><Salvage/></div>
+    <div class="story"><Guide/><Salvage/></div>
+    <toasts.ToastList/>
   </main>
 }

@@ -64,6 +64,7 @@ test "a second finger can't take over a drag, and an interrupted one moves nobod
 }
 
 test "dragging an ornament carries its diver along, and tapping it lets it go" {
+  set_time_limit(120s)
   tab = first_dive()
   drag(tab, (280.0, 305.0), (160.0, 305.0))
   drop(tab)

@@ -1,7 +1,9 @@
 // The bottle on the page, what's being done to it, and the loop that keeps it moving.
+import ./logbook
 import ./picture/motion { Motion }
 import ./rules/avenue { Building }
 import ./rules/bottle { Bottle, Side }
+import ./rules/discovery { Discovery, Lookout }
 import ./rules/diver { Name, Trim }
 import ./rules/water { Squeeze, Water, coolest, hardest_squeeze, longest_step, warmest }
 
@@ -10,6 +12,7 @@ const longest_gap = 250
 
 pub var bottle = Bottle()
 pub var motion = Motion(Bottle())
+var lookout = Lookout()
 
 // The diver who's being looked at.
 pub var chosen = Name.pip
@@ -22,6 +25,7 @@ var grips: List<Grip> = []
 pub var steady_squeeze: Squeeze = 0
 pub var is_warming = false
 
+pub live seconds_adrift = @lookout.seconds_adrift()
 pub live is_gripped = not @grips.is_empty()
 
 live wanted = Water {
@@ -77,6 +81,13 @@ fn pass_time(milliseconds: Int) {
     step = min(left, longest_step)
     @bottle.advance(@wanted, step)
     @motion.follow(@bottle, step)
+    @lookout.watch(@bottle, step)
     left -= step
+  }
+
+  for discovery in Discovery.all {
+    if not logbook.has(discovery) and @lookout.sees(discovery, @bottle) {
+      logbook.record(discovery)
+    }
   }
 }
