@@ -40,3 +40,6 @@ body { background: var(--night); color: var(--cream) }
 .panel > header p { color: var(--faint); font-size: 0.87rem }
 
 .toasts { --toasts-inset: auto auto 1rem 1rem }
+
+/* The look's grays are replaced by the blues of the night. */
+.dark { --background: #0b1526; --card: #13233a; --popover: #13233a; --muted: #16283f; --secondary: #1c3050; --accent: #233a5c; --border: #273d5a }

@@ -1,19 +1,25 @@
+import widgets/dialog
 import widgets/toasts
+import widgets/tooltips
+import ./keys
 import ./panels/controls { Controls }
 import ./panels/guide { Guide }
 import ./panels/inspector { Inspector }
 import ./panels/salvage { Salvage }
+import ./panels/toolbar { Toolbar }
 import ./picture/scene { Scene }
 
 view Page() {
-  <main class="dark">
+  <main class="dark" on.keydown={keys.press(event)} on.keyup={keys.release(event)}>
     <header>
       <h1>"Divers " <i>"in a"</i> " Bottle"</h1>
       <p>"Five glass divers, one sunken avenue, and the reason things float."</p>
     </header>
-    <div class="stage"><div class="frame"><Scene/></div></div>
+    <div class="stage"><div class="frame"><Scene/></div><Toolbar/></div>
     <div class="bench"><Controls/><Inspector/></div>
     <div class="story"><Guide/><Salvage/></div>
     <toasts.ToastList/>
+    <dialog.ConfirmDialog/>
+    <tooltips.Tooltips/>
   </main>
 }

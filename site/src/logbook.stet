@@ -29,3 +29,8 @@ pub fn record(discovery: Discovery) {
     toasts.show("Discovered: {lesson(discovery).title}", kind: :success)
   }
 }
+
+pub fn forget() {
+  @saved.set(Logbook {})
+  @open = :sinking
+}

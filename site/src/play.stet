@@ -18,7 +18,7 @@ var lookout = Lookout()
 pub var chosen = Name.pip
 
 // The bottle is squeezed for as long as any finger, mouse or key is holding it.
-pub type Grip = pointer(Int) | button_key
+pub type Grip = pointer(Int) | key(Text) | button_key
 var grips: List<Grip> = []
 
 // The squeeze that stays on when nothing is holding the bottle.
@@ -51,6 +51,14 @@ pub fn let_go(building: Building) { @bottle.let_go(building) }
 pub fn nudge(name: Name, side: Side) {
   from = @bottle.lane_of(name)
   if @bottle.next_lane(from, side) is some(to) { move(from, to) }
+}
+
+// The drawings aren't reset, so they swirl across to their new places.
+pub fn start_with(take fresh: Bottle) {
+  @bottle = fresh
+  @lookout = Lookout()
+  @steady_squeeze = 0
+  @is_warming = false
 }
 
 // A key that's let go in another window is never reported.

@@ -1,0 +1,33 @@
+// The keyboard's shortcuts.
+import widgets/shortcuts { Command }
+import ./play
+import ./rules/diver { Name }
+
+pub type Shortcut = squeeze | warm | next_diver | move_left | move_right | let_go
+
+pub const commands: List<Command<Shortcut>> = [
+  Command { id: :squeeze, label: "Squeeze, while it’s held", keys: "s" },
+  Command { id: :warm, label: "Turn the warmer on or off", keys: "w" },
+  Command { id: :next_diver, label: "Choose the next diver", keys: "e" },
+  Command { id: :move_left, label: "Move that diver left", keys: "a" },
+  Command { id: :move_right, label: "Move that diver right", keys: "d" },
+  Command { id: :let_go, label: "Let go of its ornament", keys: "x" },
+]
+
+var listener = shortcuts.Listener()
+
+pub fn press(event: KeyEvent) {
+  shortcut = @listener.press(event, commands) else return
+  if event.repeat { return }
+  match shortcut {
+    :squeeze => play.grip(:key(event.code))
+    :warm => play.set_warming(not play.is_warming)
+    :next_diver => play.choose(Name.all[(Int(play.chosen) + 1) % Name.all.size])
+    :move_left => play.nudge(play.chosen, :left)
+    :move_right => play.nudge(play.chosen, :right)
+    :let_go => play.let_go(play.bottle.lane_of(play.chosen))
+  }
+}
+
+// A key's code stays the same even if Shift is pressed while it's down.
+pub fn release(event: KeyEvent) { play.release(:key(event.code)) }

@@ -1,0 +1,9 @@
+.toolbar { position: absolute; top: 0; right: 0; display: flex; color: var(--faint) }
+
+.help { display: grid; gap: 10px }
+.help :is(h2, h3, p) { margin: 0 }
+.help :is(h2, h3) { font-family: var(--font-heading); outline: none }
+h2 { font-size: 1.6rem }
+h3 { padding-top: 4px; font-size: 1.15rem }
+b { color: var(--gold) }
+footer { display: flex; flex-wrap: wrap; justify-content: space-between; gap: 8px; margin-top: 6px }
