@@ -1,5 +1,7 @@
-import test_tabs { css, wait }
-import ./browsing { diver_depths, drawn_at, open_bottle, squeeze_for, steady, text_of }
+import test_tabs { BrowserTab, css, role, wait }
+import ./browsing {
+  diver_depths, drawn_at, first_dive, hook, open_bottle, squeeze_for, steady, text_of,
+}
 
 with test_tabs
 
@@ -89,4 +91,46 @@ test "a line shows how deep is too deep, until the water is warmed" {
   tab.click("Warm the water")
   wait(6s)
   expect tab.count(css(".no-return")) == 0
+}
+
+test "the bottle's label says how to begin, and who needs help" {
+  tab = open_bottle()
+  expect text_of(tab, "#label") == "Press and hold to squeeze"
+  squeeze_for(tab, 15s)
+  wait(2s)
+  expect text_of(tab, "#label") == "Bruno needs warmth"
+  tab.click("Warm the water")
+  wait(5s)
+  expect text_of(tab, "#label") == ""
+}
+
+fn deliver(tab: BrowserTab, diver: Str, move: Str, times: Int, ornament: Str) {
+  tab.click(role(:tab, diver))
+  for _ in 0..times { tab.click(move) }
+  tab.click("Let go of the {ornament}")
+}
+
+test "the whole avenue can be lit by following the guide" {
+  set_time_limit(120s)
+  tab = first_dive()
+  tab.click("Warm the water")
+  wait(10s)
+  tab.click("Warm the water")
+  deliver(tab, "Bruno", "Move left", 1, "bell")
+  deliver(tab, "Juno", "Move left", 3, "postbox")
+  deliver(tab, "Mabel", "Move right", 2, "cat")
+  deliver(tab, "Otto", "Move left", 2, "lantern")
+  wait(8s)
+  expect text_of(tab, ".building.lit") == "inn | post office | belfry | bakery"
+
+  hook(tab, "Juno", "Bruno")
+  for _ in 0..2 { tab.click("Move right") }
+  squeeze_for(tab, 12s)
+  tab.click("Warm the water")
+  wait(10s)
+  deliver(tab, "Juno", "Move left", 3, "horse")
+  wait(3s)
+  expect text_of(tab, "#label, #found-count, #home-count")
+    == "The avenue is alight! | 7 of 9 discovered | 5 of 5 home"
+  expect tab.count(css(".building.lit")) == 6
 }

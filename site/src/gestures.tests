@@ -18,7 +18,7 @@ test "dragging a diver along the top swaps it with another, and doesn't squeeze"
   tab = open_bottle()
   drag(tab, (280.0, 230.0), (165.0, 240.0))
   wait(1s)
-  expect text_of(tab, "#drop, #squeeze") == "Move over the inn | 0 kPa"
+  expect text_of(tab, "#label, #squeeze") == "Move over the inn | 0 kPa"
   drop(tab)
   expect drawn_at(tab, "#diver-otto") == (0, 0) and drawn_at(tab, "#diver-pip") == (2, 0)
   expect text_of(tab, "#verdict b") == "Otto is floating." and tab.count(css(".outline")) == 0
@@ -27,7 +27,7 @@ test "dragging a diver along the top swaps it with another, and doesn't squeeze"
 test "dragging a diver under another hooks them together" {
   tab = open_bottle()
   drag(tab, (280.0, 230.0), (400.0, 320.0))
-  expect text_of(tab, "#drop") == "Hook under Bruno"
+  expect text_of(tab, "#label") == "Hook under Bruno"
   drop(tab)
   expect drawn_at(tab, "#diver-otto") == (4, 14)
   expect text_of(tab, ".name-tag") == "Pip | Mabel | Juno | Bruno +1"
@@ -57,7 +57,7 @@ test "a second finger can't take over a drag, and an interrupted one moves nobod
   tab.finger_move(css("#scene"), 460.0, 230.0)
   tab.finger_down(css("#scene"), 280.0, 230.0, finger: 2)
   tab.finger_up(finger: 2)
-  expect text_of(tab, "#drop") == "Move over the park"
+  expect text_of(tab, "#label") == "Move over the park"
   tab.cancel_touch()
   wait(1s)
   expect drawn_at(tab, "#diver-pip") == (0, 0) and tab.count(css(".outline")) == 0

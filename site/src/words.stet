@@ -1,9 +1,10 @@
 // The sentences that say what a team is doing, and why.
+import ./rules/bottle { Bottle }
 import ./rules/forecast { plight }
 import ./rules/team { Team }
 import ./rules/water { Water }
 
-pub fn names(team: Team) -> Text {
+fn names(team: Team) -> Text {
   labels = team.divers.map(diver => diver.name.label)
   last = labels.size - 1
   if last == 0 { labels[0] } else { "{labels[..last].join(", ")} and {labels[last]}" }
@@ -34,6 +35,20 @@ pub fn reason(team: Team, water: Water) -> Text {
     :needs_warmth => "Down here the air is too small, even with no squeeze. Warm the water."
     :overloaded => "Even warmth won’t lift this. Let it go, then add air or hook on a friend."
   }
+}
+
+// Something about the whole bottle that shouldn't be missed, whichever diver is being looked at.
+pub fn news(bottle: Bottle) -> Text? {
+  for team in bottle.teams() {
+    name = team.lowest().name.label
+    match plight(team, bottle.water) {
+      :needs_warmth => return "{name} needs warmth"
+      :overloaded => return "{name} has to let go"
+      else => continue
+    }
+  }
+
+  if bottle.is_restored() { "The avenue is alight!" } else { none }
 }
 
 pub fn milligrams(weight: Int) -> Text { "{weight.with_commas()} mg" }

@@ -1,10 +1,12 @@
 // What's written over the picture to explain it.
 import ../gestures { Ghost }
+import ../logbook
 import ../play
 import ../rules/bottle { Bottle }
 import ../rules/forecast { point_of_no_return }
 import ../rules/team { Team }
 import ../rules/water { centimeter }
+import ../words
 import ./aim { Drop }
 import ./figure { Figure }
 import ./layout { depth_y, lane_width, lane_x, length, surface_y, translate }
@@ -17,7 +19,7 @@ pub view NoReturn(team: Team) {
   if point_of_no_return(team, play.bottle.water) is some(centimeters) and centimeters > 0 {
     <g
       class="no-return tint-{@name.name}"
-      transform={translate(play.motion.of_diver(@name).x, depth_y(centimeters * centimeter))}
+      transform={translate(lane_x(play.bottle.lane_of(@name)), depth_y(centimeters * centimeter))}
     >
       <path d="M-28 0 H28"/>
       <text y="-6">"too deep"</text>
@@ -31,7 +33,7 @@ pub view NameTag(team: Team) {
 
   <text
     class="name-tag tint-{@name.name}"
-    x={play.motion.of_diver(@name).x.to_fixed(1)}
+    x={lane_x(play.bottle.lane_of(@name))}
     y={surface_y - 13.0}
   >
     {@name.label}
@@ -47,7 +49,22 @@ fn describe(bottle: Bottle, drop: Drop) -> Text {
   }
 }
 
-// The outline of a team that's being dragged, and what dropping it here would do.
+fn label_text() -> Text? {
+  if gestures.ghost?.drop is some(drop) { return describe(play.bottle, drop) }
+  if logbook.count == 0 and play.bottle.water.squeeze == 0 { return "Press and hold to squeeze" }
+  if logbook.count == 0 and play.is_gripped { return "Keep holding…" }
+  words.news(play.bottle)
+}
+
+// The label on the bottle's shoulder says whatever matters most just now.
+pub view Label() {
+  if label_text() is some(text) {
+    <rect class="plaque" x="202" y="126" width="216" height="30" rx="15"/>
+    <text id="label" x="310" y="146">{text}</text>
+  }
+}
+
+// The outline of a team that's being dragged, and the lane that it would drop into.
 pub view Dragged(ghost: Ghost) {
   live team = play.bottle.team_of(ghost.handle.diver)
 
@@ -60,8 +77,6 @@ pub view Dragged(ghost: Ghost) {
       height="624"
       rx="14"
     />
-    <rect class="plaque" x="205" y="126" width="210" height="30" rx="15"/>
-    <text id="drop" x="310" y="146">{describe(play.bottle, drop)}</text>
   }
   <g class="outline" transform={translate(ghost.ring.x, ghost.ring.y)}>
     for position, diver in @team.divers {

@@ -3,9 +3,9 @@ import math { tau }
 import ../rules/avenue { Building, Ornament }
 import ../rules/bottle { Bottle }
 import ../rules/diver { Name }
-import ../rules/team { Team, ring_depth }
+import ../rules/team { Team, ornament_height, ring_depth }
 import ../rules/water { Step }
-import ./layout { depth_y, lane_x }
+import ./layout { depth_y, lane_width, lane_x }
 
 const stiffness = 70.0
 const damping = 5.5
@@ -44,24 +44,33 @@ pub fn Motion.follow(edit self, bottle: Bottle, step: Step) {
 
 fn diver_target(bottle: Bottle, name: Name, seconds: F64) -> Target {
   team = bottle.team_of(name)
-  target_in(team, team.position_of(name), bottle.lane_of(name), seconds)
+  target_in(bottle, team, team.position_of(name), seconds)
 }
 
 fn ornament_target(bottle: Bottle, ornament: Ornament, seconds: F64) -> Target {
   place = bottle.place_of(ornament)
   if place.hold is :on_hook(name) {
     team = bottle.team_of(name)
-    return target_in(team, team.divers.size, place.building, seconds)
+    return target_in(bottle, team, team.divers.size, seconds)
   }
 
-  Target { x: lane_x(place.building), y: depth_y(place.depth), lowest_y: depth_y(ring_depth) }
+  x = lane_x(place.building) + elbow_room(bottle, place.building)
+  Target { x, y: depth_y(place.depth), lowest_y: depth_y(ring_depth) }
 }
 
-fn target_in(team: Team, position: Int, building: Building, seconds: F64) -> Target {
+// A team that comes down on an ornament without catching it is drawn beside it.
+fn elbow_room(bottle: Bottle, building: Building) -> F64 {
+  team = bottle.team_over(building) else return 0.0
+  is_low = team.floor() - team.depth < ornament_height
+  if is_low and bottle.has_ornament_outside(building) { lane_width / 4.0 } else { 0.0 }
+}
+
+fn target_in(bottle: Bottle, team: Team, position: Int, seconds: F64) -> Target {
+  building = bottle.lane_of(team.leader())
   depth = team.depth_of(position)
   ripple = if team.is_at_top() { (seconds * 2.2 + F64(Int(building))).sin() } else { 0.0 }
   Target {
-    x: lane_x(building),
+    x: lane_x(building) - elbow_room(bottle, building),
     y: depth_y(depth) + ripple * ripple_height,
     lowest_y: depth_y(depth + team.floor() - team.depth),
     is_under_way: team.is_adrift(),

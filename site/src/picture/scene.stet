@@ -3,9 +3,11 @@ import ../gestures
 import ../play
 import ../rules/avenue { Building, Ornament }
 import ../rules/diver { Name }
+import ../words
+import ./effects { Celebration }
 import ./figure { Figure }
 import ./layout { translate }
-import ./marks { Dragged, NameTag, NoReturn }
+import ./marks { Dragged, Label, NameTag, NoReturn }
 import ./street { Street }
 import ./trinket { Trinket }
 import ./vessel { Vessel }
@@ -28,7 +30,15 @@ pub view Scene() {
       <stop offset="0.3" stop-color="#fff" stop-opacity="0.35"/>
       <stop offset="1" stop-color="#fff" stop-opacity="0"/>
     </radialGradient>
-    <Vessel water={play.bottle.water}><Street lit={@lit}/></Vessel>
+    <radialGradient id="shade">
+      <stop offset="0.5" stop-color="#0b2448" stop-opacity="0.55"/>
+      <stop offset="1" stop-color="#0b2448" stop-opacity="0"/>
+    </radialGradient>
+    <Vessel water={play.bottle.water}>
+      <Street lit={@lit}/>
+      for building in @lit { <Doorstep building={building}/> }
+      if play.bottle.is_restored() { <Celebration/> }
+    </Vessel>
     for ornament in Ornament.all { <Treasure ornament={ornament}/> }
     for name in Name.all { <Swimmer name={name}/> }
     for team in play.bottle.teams() key team.leader() {
@@ -36,7 +46,14 @@ pub view Scene() {
       <NoReturn team={team}/>
     }
     if gestures.ghost is some(ghost) { <Dragged ghost={ghost}/> }
+    <Label/>
   </svg>
+  <p class="sr-only" role="status">{words.news(play.bottle) else ""}</p>
+}
+
+// A pool of shade, so that what stands outside a bright building still shows up.
+view Doorstep(building: Building) {
+  <ellipse fill="url(#shade)" cx={layout.lane_x(building)} cy="764" rx="38" ry="40"/>
 }
 
 view Treasure(ornament: Ornament) {

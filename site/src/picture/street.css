@@ -12,8 +12,8 @@
 
 /* A building's colors are drowned in blue until its ornament is home. */
 .building { --color: 30% }
-.building.lit { --color: 82% }
-.building * { transition: fill 1.2s, stroke 1.2s, opacity 1.2s }
+.building.lit { --color: 72% }
+.building *, .glow { transition: fill 1.2s, stroke 1.2s, opacity 1.2s }
 
 .wall { fill: color-mix(in srgb, var(--wall) var(--color), #123a68) }
 .roof { fill: color-mix(in srgb, var(--roof) var(--color), #0d2548) }
@@ -27,7 +27,7 @@
 .lamps { fill: none; stroke: #10264a; stroke-width: 5; stroke-linecap: round; stroke-dasharray: 0 10 }
 .lit .lamps { stroke: #ffe28a }
 .glow { opacity: 0 }
-.lit .glow { opacity: 1 }
+.glow.lit { opacity: 1 }
 .sign { fill: #10264a; stroke: #7f9dc0; stroke-width: 1.5 }
 .lit .sign { stroke: var(--gold) }
 

@@ -14,6 +14,17 @@ pub view Street(lit: List<Building>) {
     class="skyline"
     d="M100 780 V640 l24 -26 l24 26 v-50 h30 v-18 l16 -30 l16 30 v50 h34 v-44 l22 -22 l22 22 v30 h86 v-46 h14 v-14 h10 v14 h22 v60 l26 -34 l26 34 h50 V780 Z"
   />
+  for building in Building.all {
+    <ellipse
+      class="glow"
+      class.lit={lit.has(building)}
+      fill="url(#lamplight)"
+      cx={lane_x(building)}
+      cy="680"
+      rx="80"
+      ry="160"
+    />
+  }
   <Fish/>
   <rect class="pavement" x="100" y={doorstep_y} width="420" height="22"/>
   <path class="cobbles" d="M104 779 H520 M114 785 H520 M108 791 H520"/>
@@ -38,7 +49,6 @@ view Frontage(building: Building, is_lit: Bool) {
     class.lit={is_lit}
     transform={translate(lane_x(building), doorstep_y)}
   >
-    <ellipse class="glow" fill="url(#lamplight)" cy="-70" rx="75" ry="140"/>
     match building {
       :inn => <Inn/>
       :post_office => <PostOffice/>

@@ -1,5 +1,6 @@
 // The bottle itself, the water in it, the warmer under it and the hands that squeeze it.
 import ../rules/water { Water, centimeter, coolest, hardest_squeeze, warmest }
+import ./effects { Currents }
 import ./layout { depth_y, left_wall, right_wall, translate }
 
 const deepest_dent = 19.0
@@ -41,6 +42,7 @@ pub view Vessel(water: Water, children: view()) {
       height="640"
     />
     children()
+    <Currents warmth={warmth(water)}/>
   </g>
   <path class="glass" d={@shape}/>
   <path class="shine" d="M128 176 C140 132 200 126 246 110"/>
@@ -62,7 +64,9 @@ view Paints() {
       <stop offset="1" stop-color="#d8ffff" stop-opacity="0"/>
     </linearGradient>
     <linearGradient id="warmth" x2="0" y2="1">
-      <stop offset="0" stop-color="#ff6f91" stop-opacity="0"/>
+      <stop offset="0" stop-color="#5a5bd8" stop-opacity="0"/>
+      <stop offset="0.4" stop-color="#8f48b8" stop-opacity="0.45"/>
+      <stop offset="0.7" stop-color="#f0506e" stop-opacity="0.7"/>
       <stop offset="1" stop-color="#ff7a3c" stop-opacity="0.8"/>
     </linearGradient>
     <linearGradient id="sleeve">

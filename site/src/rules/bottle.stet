@@ -59,6 +59,10 @@ pub fn Bottle.advance(edit self, wanted: Water, step: Step) {
 pub fn Bottle.teams(self) -> List<Team> { @lanes.filter_map(lane => lane.team) }
 pub fn Bottle.team_over(self, building: Building) -> Team? { @lanes[Int(building)].team }
 
+pub fn Bottle.has_ornament_outside(self, building: Building) -> Bool {
+  @lanes[Int(building)].loose is some(loose) and loose.has_landed()
+}
+
 // The building that a diver is over.
 pub fn Bottle.lane_of(self, name: Name) -> Building {
   Building.all.first_where(building => @team_over(building) is some(team) and team.has(name))
