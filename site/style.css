@@ -43,3 +43,9 @@ body { background: var(--night); color: var(--cream) }
 
 /* The look's grays are replaced by the blues of the night. */
 .dark { --background: #0b1526; --card: #13233a; --popover: #13233a; --muted: #16283f; --secondary: #1c3050; --accent: #233a5c; --border: #273d5a }
+
+/* A small laptop gets smaller type, so that the diver's buttons stay in view. */
+@media (min-width: 1100px) and (max-height: 760px) {
+  :root { --font-size: 14px; --spacing: 3.5px }
+  .panel { gap: 6px; padding-block: 10px }
+}

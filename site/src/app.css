@@ -19,3 +19,20 @@ header p { margin: 4px 0 0; color: var(--faint) }
 .bench { grid-area: bench }
 .story { grid-area: story }
 .bench, .story { display: grid; gap: 12px; align-content: start }
+
+/* With less room, the four cards go in one column beside the bottle. */
+@media (max-width: 1099px) {
+  main { grid-template: "stage title" "stage ." "stage ." "stage ." "stage ." / minmax(0, auto) 360px; align-content: start; padding-inline: 12px }
+  .bench, .story { display: contents }
+  .bench > :global(.inspector) { order: 1 }
+  .story > :global(:last-child) { order: 2 }
+}
+
+/* On a phone they go below it, and the bottle leaves room for its two buttons to show. */
+@media (max-width: 639px) {
+  main { display: flex; flex-direction: column; justify-content: start; gap: 10px; overflow-x: clip; padding: 8px }
+  h1 { font-size: 1.7rem; text-align: center }
+  header p { display: none }
+  .stage { position: relative; top: 0; display: flex; justify-content: center; width: 100% }
+  .frame { flex: none; width: min(112vw, (100svh - 140px) * 620 / 900); min-width: 260px; max-width: none; margin: 0 }
+}

@@ -134,3 +134,20 @@ test "the whole avenue can be lit by following the guide" {
     == "The avenue is alight! | 7 of 9 discovered | 5 of 5 home"
   expect tab.count(css(".building.lit")) == 6
 }
+
+test "the page fits a phone, a tablet and a laptop, with the bottle and its buttons in view" {
+  set_time_limit(120s)
+  (width, height) = each((320, 640), (390, 750), (820, 1100), (1366, 680))
+  tab = open_bottle()
+  tab.resize(width, height)
+  expect not tab.overflows_horizontally(css("html, .panel"))
+  for target in [css("#scene"), role(:button, "Warm the water")] {
+    box = tab.bounding_box(target)
+    expect box.y + box.height <= F64(height)
+  }
+}
+
+test "nothing that's pressed at random breaks the page" {
+  set_time_limit(120s)
+  open_bottle().run_random_steps(60)
+}

@@ -25,9 +25,7 @@ pub fn turn_to(discovery: Discovery) { @open = discovery }
 
 pub fn record(discovery: Discovery) {
   @saved.change(it => if not it.found.has(discovery) { it.found.push(discovery) })
-  if discovery != @open {
-    toasts.show("Discovered: {lesson(discovery).title}", kind: :success)
-  }
+  toasts.show("Discovered: {lesson(discovery).title}", kind: :success)
 }
 
 pub fn forget() {

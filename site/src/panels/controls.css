@@ -17,3 +17,7 @@
 .squeeze.held { scale: 0.94 1.03; background: #b8f4f8 }
 .warm { border: 1.5px solid var(--ember); background: none; color: var(--ember) }
 .warm[aria-pressed="true"] { background: var(--ember); color: var(--night); box-shadow: 0 0 22px #ff7a3c66 }
+
+@media (max-width: 374px) {
+  .big { white-space: normal; line-height: 1.1 }
+}

@@ -34,7 +34,7 @@ test "the guide works when what's saved is nonsense, and nothing more can be sav
   tab.reload()
   tab.set_storage_full(true)
   squeeze_for(tab, 7s)
-  expect text_of(tab, "#found-count") == "2 of 9 discovered" and tab.count(css(".toast")) == 1
+  expect text_of(tab, "#found-count") == "2 of 9 discovered" and tab.count(css(".toast")) == 2
 }
 
 test "the hovering lesson counts the seconds" {

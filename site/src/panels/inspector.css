@@ -17,3 +17,7 @@
 /* There's room for the longest verdict, so that the controls below it keep still. */
 #verdict { min-height: 3lh; color: var(--faint); font-size: 0.93rem; line-height: 1.35 }
 #verdict b { color: var(--tint) }
+
+@media (max-height: 760px) {
+  .details { gap: 6px }
+}
