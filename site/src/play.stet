@@ -1,10 +1,12 @@
 // The bottle on the page, what's being done to it, and the loop that keeps it moving.
+import ./chimes
 import ./logbook
 import ./picture/motion { Motion }
 import ./rules/avenue { Building }
 import ./rules/bottle { Bottle, Side }
 import ./rules/discovery { Discovery, Lookout }
 import ./rules/diver { Name, Trim }
+import ./rules/tune { notes_between }
 import ./rules/water { Squeeze, Water, coolest, hardest_squeeze, longest_step, warmest }
 
 // A hidden tab gets no frames, so a gap longer than this many milliseconds is cut short.
@@ -73,7 +75,10 @@ task run {
   var last_frame = await next_frame_ms()
   loop {
     now = await next_frame_ms()
+    before = @bottle
     pass_time(min(now - last_frame, longest_gap))
+    chimes.ring(notes_between(before, @bottle))
+    record_discoveries()
     last_frame = now
   }
 }
@@ -92,7 +97,9 @@ fn pass_time(milliseconds: Int) {
     @lookout.watch(@bottle, step)
     left -= step
   }
+}
 
+fn record_discoveries() {
   for discovery in Discovery.all {
     if not logbook.has(discovery) and @lookout.sees(discovery, @bottle) {
       logbook.record(discovery)

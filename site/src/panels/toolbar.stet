@@ -1,6 +1,7 @@
 import icons { Icon }
 import widgets/dialog
 import widgets/shortcuts
+import ../chimes
 import ../keys
 import ../logbook
 import ../play
@@ -10,22 +11,13 @@ pub view Toolbar() {
   var shows_help = false
 
   <div class="toolbar">
-    <button
-      class="ghost icon"
-      aria-label="Flood it again"
-      data-tip="Flood it again"
-      on.click={await flood()}
-    >
-      <Icon name={icons.waves}/>
-    </button>
-    <button
-      class="ghost icon"
-      aria-label="For grown-ups"
-      data-tip="For grown-ups"
-      on.click={@shows_help = true}
-    >
+    <Tool label="Chimes" aria-pressed={chimes.is_on} on.click={chimes.toggle()}>
+      <Icon name={if chimes.is_on { icons.volume_2 } else { icons.volume_x }}/>
+    </Tool>
+    <Tool label="Flood it again" on.click={flood()}><Icon name={icons.waves}/></Tool>
+    <Tool label="For grown-ups" on.click={@shows_help = true}>
       <Icon name={icons.circle_question_mark}/>
-    </button>
+    </Tool>
   </div>
   if @shows_help {
     <Help
@@ -38,7 +30,13 @@ pub view Toolbar() {
   }
 }
 
-fn flood() {
+view Tool(label: Str, children: view(), ...button) {
+  <button class="ghost icon" aria-label={label} data-tip={label} ...>children()</button>
+}
+
+action flood() {
+  skip if running
+
   detail = "The ornaments are washed to new places, and the divers start afresh. Your discoveries are kept."
   if await dialog.confirm("Flood the avenue again?", detail: detail, accept: "Flood it") {
     play.start_with(Bottle.flooded(Random.below(1_000_000)))

@@ -1,5 +1,5 @@
 import test_tabs { css, wait }
-import ../browsing { diver_depths, first_dive, steady, text_of }
+import ../browsing { diver_depths, first_dive, open_bottle, steady, text_of }
 
 with test_tabs
 
@@ -30,4 +30,14 @@ test "starting from the beginning forgets the discoveries for good" {
   expect text_of(tab, "#found-count, .lesson h2") == "0 of 9 discovered | Sink a diver"
   tab.reload()
   expect text_of(tab, "#found-count") == "0 of 9 discovered"
+}
+
+test "the chimes start off, and the divers go on diving with them on" {
+  set_time_limit(120s)
+  tab = open_bottle()
+  expect tab.attribute("Chimes", "aria-pressed") == "false"
+  tab.click("Chimes")
+  tab.type(steady, "20")
+  wait(9s)
+  expect tab.attribute("Chimes", "aria-pressed") == "true" and diver_depths(tab) == [86, 0, 0, 0, 0]
 }
