@@ -1,14 +1,24 @@
 // Presses in the picture. One on a diver chooses it and may drag it, a tap on its cargo drops that,
-// and a press anywhere else squeezes the bottle.
+// and a press on anything but a floating team squeezes the bottle.
 import ./picture/aim { Drop, Handle, drop_at, handle_at }
 import ./picture/layout { Point }
 import ./play
 
-// A press that moves less than this is a tap.
+// A press that moves less than this isn't a drag.
 const least_drag = 12.0
 
+// A press on a sunken team that outlasts this many milliseconds was meant as a squeeze.
+const longest_tap = 500.0
+
 // `ring` is where the team's top ring was when it was pressed.
-data Press { pointer: Int, handle: Handle, ring: Point, start: Point, dragged_to: Point? = none }
+data Press {
+  pointer: Int,
+  handle: Handle,
+  ring: Point,
+  start: Point,
+  started_at: F64,
+  dragged_to: Point? = none,
+}
 
 var press: Press? = none
 
@@ -38,9 +48,18 @@ pub fn begin(event: PointerEvent) {
   }
 
   if @press is some(press) and press.pointer != event.id { return }
-  pose = play.motion.of_diver(play.bottle.team_of(handle.diver).leader())
+  team = play.bottle.team_of(handle.diver)
+  if not team.is_at_top() { play.grip(:pointer(event.id)) }
+
+  pose = play.motion.of_diver(team.leader())
   play.choose(handle.diver)
-  @press = Press { pointer: event.id, handle, ring: Point { x: pose.x, y: pose.y }, start }
+  @press = Press {
+    pointer: event.id,
+    handle,
+    ring: Point { x: pose.x, y: pose.y },
+    start,
+    started_at: event.time_stamp,
+  }
 }
 
 pub fn follow(event: PointerEvent) {
@@ -52,7 +71,7 @@ pub fn follow(event: PointerEvent) {
 }
 
 pub fn finish(event: PointerEvent) {
-  if @press is some(press) and press.pointer == event.id { carry_out(press) }
+  if @press is some(press) and press.pointer == event.id { carry_out(press, event.time_stamp) }
   cancel(event)
 }
 
@@ -61,9 +80,11 @@ pub fn cancel(event: PointerEvent) {
   if @press?.pointer == event.id { @press = none }
 }
 
-fn carry_out(held: Press) {
+fn carry_out(held: Press, now: F64) {
   from = play.bottle.lane_of(held.handle.diver)
-  if held.dragged_to is none and held.handle.is_cargo { play.let_go(from) }
+  is_down = not play.bottle.team_of(held.handle.diver).is_at_top()
+  was_squeeze = is_down and now - held.started_at > longest_tap
+  if held.handle.is_cargo and held.dragged_to is none and not was_squeeze { play.let_go(from) }
   drop = ghost_of(held)?.drop else return
   if drop.is_hooking { play.hook(from, drop.building) } else { play.move(from, drop.building) }
 }

@@ -74,3 +74,14 @@ test "dragging an ornament carries its diver along, and tapping it lets it go" {
   wait(2s)
   expect text_of(tab, ".building.lit") == "inn"
 }
+
+test "a squeeze that happens to land on a sunken ornament is still a squeeze, and drops nothing" {
+  set_time_limit(120s)
+  tab = first_dive()
+  tab.point_at(css("#scene"), 400.0, 765.0)
+  tab.pointer_down()
+  wait(7s)
+  expect text_of(tab, "#squeeze") == "60 kPa"
+  drop(tab)
+  expect text_of(tab, "#squeeze, #verdict b") == "0 kPa | Bruno is stuck."
+}

@@ -55,8 +55,8 @@ pub fn nudge(name: Name, side: Side) {
   if @bottle.next_lane(from, side) is some(to) { move(from, to) }
 }
 
-// The drawings aren't reset, so they swirl across to their new places.
 pub fn start_with(take fresh: Bottle) {
+  @motion = Motion(fresh)
   @bottle = fresh
   @lookout = Lookout()
   @steady_squeeze = 0

@@ -78,7 +78,8 @@ view MoveButton(name: Name, side: Side, children: view()) {
 view HookMenu(lower: Building) {
   live uppers = Building.all.filter(upper => play.bottle.can_hook(lower, upper))
 
-  <menus.Menu disabled={@uppers.is_empty()}>
+  // The key closes an open menu when its last choice sinks.
+  <menus.Menu key={@uppers.is_empty()} disabled={@uppers.is_empty()}>
     view label() { <Icon name={icons.link}/> "Hook under…" }
     for upper in @uppers {
       team = play.bottle.team_over(upper) else continue

@@ -84,3 +84,12 @@ test "a diver that's anchored by the horse gets free by letting go" {
   wait(10s)
   expect text_of(tab, "#verdict b") == "Bruno is floating."
 }
+
+test "the menu of hooks closes if its diver sinks" {
+  tab = open_bottle()
+  tab.type(steady, "15")
+  tab.click("Hook under…")
+  expect tab.count(role(:menu)) == 1
+  wait(3s)
+  expect tab.count(role(:menu)) == 0
+}
