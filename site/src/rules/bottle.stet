@@ -49,6 +49,11 @@ fn Bottle.wash(edit self, here: Building, there: Building) {
 
 // Lets one step of time pass. Every team moves by the same water, and so by the same squeeze.
 pub fn Bottle.advance(edit self, wanted: Water, step: Step) {
+  claim never panics
+  claim every ornament: Ornament {
+    if old @is_home(ornament) { @is_home(ornament) }
+  }
+
   claim @water == old @water.toward(wanted, step)
   claim every i in 0..lane_count { follows_buoyancy(old @lanes[i], @lanes[i], @water) }
 

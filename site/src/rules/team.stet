@@ -147,6 +147,7 @@ pub fn Team.hook_on(edit self, lower: Team) {
 // Takes off the lowest diver, who keeps the cargo and stays at the same depth.
 pub fn Team.unhook(edit self) -> Team {
   proved require @divers.size > 1
+  claim @depth == old @depth and result.hook_depth() == old @hook_depth()
 
   last = @divers.size - 1
   freed = Team { divers: [@lowest()], depth: @depth_of(last), cargo: @cargo }

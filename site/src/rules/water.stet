@@ -48,6 +48,7 @@ pub fn Water.pressure_at(self, depth: Depth) -> Int {
 // The room that some air takes at a depth, by the gas law.
 pub fn Water.bubble(self, air: Air, depth: Depth) -> Int {
   claim result >= 0
+  claim result * @pressure_at(depth) <= @warmed(air) < (result + 1) * @pressure_at(depth)
 
   @warmed(air) / @pressure_at(depth)
 }
