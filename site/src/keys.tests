@@ -39,3 +39,14 @@ test "the lantern can be taken home by keys alone" {
   wait(3s)
   expect text_of(tab, ".building.lit") == "inn"
 }
+
+test "leaving the window ends a squeeze" {
+  tab = open_bottle()
+  tab.key_down("s")
+  wait(7s)
+  expect text_of(tab, "#squeeze") == "60 kPa"
+  tab.hide()
+  tab.show()
+  wait(2s)
+  expect text_of(tab, "#squeeze") == "0 kPa"
+}

@@ -17,6 +17,9 @@ test "the gauge shows the squeeze, and how much each diver can stand" {
   tab.type(steady, "9")
   wait(2s)
   expect kilopascals(tab, ".fill") == [9.0]
+  tab.key_down("s")
+  wait(6s)
+  expect kilopascals(tab, ".fill") == [60.0]
 }
 
 test "a diver that's too warm to sink has a bar that runs off the scale" {

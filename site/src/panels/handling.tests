@@ -80,6 +80,7 @@ test "a diver that's anchored by the horse gets free by letting go" {
   tab.click("Move right")
   squeeze_for(tab, 15s)
   expect text_of(tab, "#verdict b, #sinks-at") == "Bruno is anchored. | Sinks with no squeeze"
+  expect text_of(tab, "#label") == "Bruno has to let go"
   tab.click("Let go of the horse")
   wait(10s)
   expect text_of(tab, "#verdict b") == "Bruno is floating."

@@ -24,6 +24,10 @@ test "the scales and the figures follow Pip down and back" {
   expect figures(tab) == "Air at 86 cm | 0.79 ml | 1,500 mg | 1,387 mg"
   expect text_of(tab, "#verdict b") == "Pip is on the bottom." and load_hangs_lower(tab)
 
+  // These are 24 × 787 ÷ 900, and 23 × 1387 ÷ 1500.
+  expect tab.attribute(css(".inspector .air"), "height") == "21.0"
+  expect tab.attribute(css(".poured"), "height") is some(level) and level.starts_with("21.26")
+
   tab.type(steady, "0")
   wait(2s)
   expect text_of(tab, "#verdict")

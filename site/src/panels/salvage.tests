@@ -22,3 +22,17 @@ test "the list and the picture agree on where each ornament is" {
   expect Ornament.all.map(ornament => drawn_at(tab, "#ornament-{ornament.name}"))
     == [(1, 14), (2, 14), (3, 14), (4, 91), (5, 91)]
 }
+
+test "each building's sign shows the ornament that the list gives it" {
+  tab = open_bottle()
+  expect tab.count(css(".building .trinket")) == 5
+  for sign in [
+    ".inn .lantern",
+    ".post_office .postbox",
+    ".town_hall .horse",
+    ".belfry .bell",
+    ".bakery .cat",
+  ] {
+    expect tab.count(css(sign)) == 1
+  }
+}

@@ -2,7 +2,7 @@
 import ../rules/avenue { Ornament }
 
 pub view Trinket(ornament: Ornament, has_ring: Bool = true) {
-  <g class="trinket">
+  <g class="trinket {ornament.name}">
     if has_ring { <path class="ring" d="M0 6 a4 4 0 1 1 0.1 0 v6"/> }
     match ornament {
       :cat => <Cat/>
