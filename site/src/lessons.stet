@@ -30,7 +30,7 @@ pub table lesson(discovery: Discovery) -> Lesson {
   }
   :delivering => Lesson {
     title: "Light a window",
-    challenge: "The round signs show what belongs where. Drag a floating diver over its ornament’s doorstep, once that’s clear, and tap the ornament.",
+    challenge: "The round signs show what belongs where. Drag a floating diver over its ornament’s doorstep, once that’s clear, and tap the ornament to drop it.",
     question: "The cat is lighter than any diver. Why does it sink?",
     answer: "It has no bubble, so it pushes aside very little water. Floating isn’t about being light. It’s about being light for your size.",
   }

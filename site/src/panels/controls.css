@@ -21,3 +21,7 @@
 @media (max-width: 374px) {
   .big { white-space: normal; line-height: 1.1 }
 }
+
+@media (min-width: 1100px) and (max-height: 760px) {
+  .big { min-height: 40px }
+}

@@ -20,4 +20,5 @@
 
 @media (max-height: 760px) {
   .details { gap: 6px }
+  #verdict { min-height: 2lh }
 }
