@@ -2,7 +2,7 @@
 import random
 import ./avenue { Building, Ornament }
 import ./diver { Diver, Name, Trim }
-import ./lane { Lane, Loose, follows_buoyancy }
+import ./lane { Lane, Loose, falls_or_is_caught, follows_buoyancy }
 import ./team { Team }
 import ./water { Step, Water }
 
@@ -14,6 +14,34 @@ pub type Bottle { pub readonly water: Water = Water {}, lanes: List<Lane> }
   claim every ornament: Ornament { @lanes.sum(lane => lane.copies_of(ornament)) == 1 }
   // No diver is ever lost or doubled.
   claim every name: Name { @lanes.sum(lane => lane.divers_named(name)) == 1 }
+  // The claims on every method also bind any that's added later.
+  // Only time changes the water, and it does so for all the divers at once.
+  claim every method except [advance] { @water == old @water }
+  claim every method except [advance, let_go] { leaves_sunken_teams_alone(old self, self) }
+  // Only time moves a loose ornament, and only letting go adds one.
+  claim every pub method except [advance] { leaves_loose_ornaments_alone(old self, self) }
+  claim every pub method except [advance, let_go] {
+    every i in 0..lane_count { @lanes[i].loose == old @lanes[i].loose }
+  }
+  // Nothing can undo a delivery.
+  claim every pub method {
+    every ornament: Ornament {
+      if old @is_home(ornament) { @is_home(ornament) }
+    }
+  }
+
+// Fingers only reach the top of the bottle, so nothing but buoyancy can fetch a team that's down.
+spec fn leaves_sunken_teams_alone(before: Bottle, after: Bottle) -> Bool {
+  every i in 0..lane_count {
+    if before.lanes[i].team is some(team) and team.depth > 0 { after.lanes[i].team == team }
+  }
+}
+
+spec fn leaves_loose_ornaments_alone(before: Bottle, after: Bottle) -> Bool {
+  every i in 0..lane_count {
+    if before.lanes[i].loose is some(loose) { after.lanes[i].loose == loose }
+  }
+}
 
 // The divers are trimmed to leave from left to right. A long first squeeze lets three of them lift
 // something, and leaves Bruno with a bell that he needs warmth to raise.
@@ -50,12 +78,9 @@ fn Bottle.wash(edit self, here: Building, there: Building) {
 // Lets one step of time pass. Every team moves by the same water, and so by the same squeeze.
 pub fn Bottle.advance(edit self, wanted: Water, step: Step) {
   claim never panics
-  claim every ornament: Ornament {
-    if old @is_home(ornament) { @is_home(ornament) }
-  }
-
   claim @water == old @water.toward(wanted, step)
   claim every i in 0..lane_count { follows_buoyancy(old @lanes[i], @lanes[i], @water) }
+  claim every i in 0..lane_count { falls_or_is_caught(old @lanes[i], @lanes[i]) }
 
   @water = @water.toward(wanted, step)
   for i in 0..lane_count { @lanes[i].advance(Building.all[i], @water, step) }
@@ -125,21 +150,12 @@ pub fn Bottle.let_go(edit self, building: Building) {
   @lanes[Int(building)].team = team
 }
 
-// Fingers only reach the top of the bottle, so nothing but buoyancy can fetch a team that's down.
-spec fn leaves_sunken_teams_alone(before: Bottle, after: Bottle) -> Bool {
-  every i in 0..lane_count {
-    if before.lanes[i].team is some(team) and team.depth > 0 { after.lanes[i].team == team }
-  }
-}
-
 fn Bottle.team_in_reach(self, building: Building) -> Team? {
   team = try @team_over(building)
   if team.is_at_top() { team } else { none }
 }
 
 pub fn Bottle.trim(edit self, name: Name, trim: Trim) {
-  claim leaves_sunken_teams_alone(old self, self)
-
   building = @lane_of(name)
   var team = @team_in_reach(building) else return
   team.trim(name, trim)
@@ -153,8 +169,6 @@ pub fn Bottle.can_move(self, from: Building, to: Building) -> Bool {
 
 // Moves a team along the surface. It changes places with any team that's floating there.
 pub fn Bottle.move(edit self, from: Building, to: Building) {
-  claim leaves_sunken_teams_alone(old self, self)
-
   if not @can_move(from, to) { return }
   (moved, other) = (@team_over(from), @team_over(to))
   @lanes[Int(from)].team = other
@@ -177,8 +191,6 @@ pub fn Bottle.can_hook(self, lower: Building, upper: Building) -> Bool {
 }
 
 pub fn Bottle.hook(edit self, lower: Building, upper: Building) {
-  claim leaves_sunken_teams_alone(old self, self)
-
   if not @can_hook(lower, upper) { return }
   var team = @team_over(upper) else return
   team.hook_on(@team_over(lower) else return)
@@ -192,8 +204,6 @@ pub fn Bottle.can_unhook(self, building: Building) -> Bool {
 
 // Frees the lowest diver of a chain, into the nearest empty lane.
 pub fn Bottle.unhook(edit self, building: Building) {
-  claim leaves_sunken_teams_alone(old self, self)
-
   if not @can_unhook(building) { return }
   var team = @team_over(building) else return
   empty = nearest(@lanes, building, lane => lane.team is none)

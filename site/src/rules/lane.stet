@@ -29,8 +29,22 @@ pub spec fn follows_buoyancy(before: Lane, after: Lane, water: Water) -> Bool {
   after.team is some(later) and moved_by_buoyancy(earlier, later, water)
 }
 
+// A loose ornament never rises. It falls until it lands, and only a hook that has come down to its
+// ring can take it from there. Nothing slips off a hook by itself.
+pub spec fn falls_or_is_caught(before: Lane, after: Lane) -> Bool {
+  earlier = before.loose else return after.loose is none
+  match after.loose {
+    some(later) => later.ornament == earlier.ornament
+      and (later.depth > earlier.depth or later.depth == ring_depth)
+    none => after.team is some(team)
+      and team.cargo == earlier.ornament
+      and team.hook_depth() == ring_depth
+  }
+}
+
 pub fn Lane.advance(edit self, building: Building, water: Water, step: Step) {
   claim follows_buoyancy(old self, self, water)
+  claim falls_or_is_caught(old self, self)
   claim every ornament: Ornament { @copies_of(ornament) == old @copies_of(ornament) }
   claim every name: Name { @divers_named(name) == old @divers_named(name) }
 
