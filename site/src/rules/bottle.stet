@@ -1,10 +1,14 @@
 // The whole bottle, and all that can be done to it.
+must not panic
+
 import random
 import ./avenue { Building, Ornament }
 import ./diver { Diver, Name, Trim }
 import ./lane { Lane, Loose, falls_or_is_caught, follows_buoyancy }
-import ./team { Team }
+import ./team { Team, most_divers, ring_depth }
 import ./water { Step, Water }
+
+part counting
 
 pub const lane_count = Building.all.size
 
@@ -95,20 +99,53 @@ pub fn Bottle.has_ornament_outside(self, building: Building) -> Bool {
 
 // The building that a diver is over.
 pub fn Bottle.lane_of(self, name: Name) -> Building {
+  claim never panics
+  claim every building: Building {
+    (building == result) == (@lanes[Int(building)].divers_named(name) > 0)
+  }
+
+  spec at = @lanes.find_where(lane => lane.divers_named(name) > 0) else 0
+  prove @lanes[at].divers_named(name) > 0
+  prove @team_over(Building.all[at]) is some(found) and found.has(name)
   Building.all.first_where(building => @team_over(building) is some(team) and team.has(name))
     else panic("every diver is in a lane")
 }
 
 pub fn Bottle.team_of(self, name: Name) -> Team {
+  claim never panics
+  claim result.has(name) and result == @lanes[Int(@lane_of(name))].team
+
   @team_over(@lane_of(name)) else panic("a diver's lane has a team")
 }
 
 pub type Hold = on_the_bottom | falling | on_hook(Name)
 pub data Place { hold: Hold, building: Building, depth: Int }
 
+spec fn describes(place: Place, ornament: Ornament, lane: Lane) -> Bool {
+  is_loose = lane.loose?.ornament == ornament and lane.loose?.depth == place.depth
+  match place.hold {
+    :on_the_bottom => is_loose and place.depth == ring_depth
+    :falling => is_loose and place.depth < ring_depth
+    :on_hook(name) => lane.team is some(team)
+      and team.cargo == ornament
+      and team.divers.last()?.name == name
+      and team.hook_depth() == place.depth
+  }
+}
+
+// This is how the page learns where an ornament is.
 pub fn Bottle.place_of(self, ornament: Ornament) -> Place {
-  for building in Building.all {
-    lane = @lanes[Int(building)]
+  claim never panics
+  claim every building: Building {
+    (building == result.building) == (@lanes[Int(building)].copies_of(ornament) > 0)
+  }
+
+  claim describes(result, ornament, @lanes[Int(result.building)])
+
+  for i, building in Building.all {
+    invariant every passed in 0..i { @lanes[passed].copies_of(ornament) == 0 }
+
+    lane = @lanes[i]
     if lane.team is some(team) and team.cargo == ornament {
       return Place { hold: :on_hook(team.lowest().name), building, depth: team.hook_depth() }
     }
@@ -126,6 +163,12 @@ pub fn Bottle.is_home(self, ornament: Ornament) -> Bool {
   @lanes[Int(ornament.home)].loose == Loose { ornament }
 }
 
+pub proof fn home_is_the_bottom_by_its_own_building(bottle: Bottle, ornament: Ornament) {
+  spec place = bottle.place_of(ornament)
+  claim bottle.is_home(ornament)
+    == (place.hold == :on_the_bottom and place.building == ornament.home)
+}
+
 pub fn Bottle.home_count(self) -> Size { Ornament.all.count(ornament => @is_home(ornament)) }
 pub fn Bottle.is_restored(self) -> Bool { @home_count() == Ornament.all.size }
 
@@ -139,11 +182,13 @@ pub fn Bottle.is_lit(self, building: Building) -> Bool {
 
 // Drops a team's cargo, if it has any. That falls to the nearest clear part of the street.
 pub fn Bottle.let_go(edit self, building: Building) {
+  claim never panics
   claim @team_over(building)?.cargo is none
   claim every other: Building { @team_over(other)?.depth == old @team_over(other)?.depth }
 
   var team = @team_over(building) else return
   ornament = team.cargo else return
+  proof a_lane_is_clear(self)
   clear = nearest(@lanes, building, lane => lane.loose is none)
   @lanes[clear].loose = Loose { ornament, depth: team.hook_depth() }
   team.let_go()
@@ -193,6 +238,7 @@ pub fn Bottle.can_hook(self, lower: Building, upper: Building) -> Bool {
 pub fn Bottle.hook(edit self, lower: Building, upper: Building) {
   if not @can_hook(lower, upper) { return }
   var team = @team_over(upper) else return
+  proof two_teams_fit_in_one(self, lower, upper)
   team.hook_on(@team_over(lower) else return)
   @lanes[Int(lower)].team = none
   @lanes[Int(upper)].team = team
@@ -204,8 +250,11 @@ pub fn Bottle.can_unhook(self, building: Building) -> Bool {
 
 // Frees the lowest diver of a chain, into the nearest empty lane.
 pub fn Bottle.unhook(edit self, building: Building) {
+  claim never panics
+
   if not @can_unhook(building) { return }
   var team = @team_over(building) else return
+  proof a_lane_is_empty(self)
   empty = nearest(@lanes, building, lane => lane.team is none)
   @lanes[empty].team = team.unhook()
   @lanes[Int(building)].team = team

@@ -1,4 +1,6 @@
 // What a team is doing, and what it would take to change that. The page's advice comes from here.
+must not panic
+
 import ./team { Team }
 import ./water { Water, centimeter, hardest_squeeze, kilopascal, warm_water }
 

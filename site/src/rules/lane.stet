@@ -24,6 +24,12 @@ pub spec fn Lane.divers_named(self, name: Name) -> Int {
   team.divers.count(diver => diver.name == name)
 }
 
+pub spec fn Lane.ornament_count(self) -> Int {
+  (if @team?.cargo is none { 0 } else { 1 }) + (if @loose is none { 0 } else { 1 })
+}
+
+pub spec fn Lane.diver_count(self) -> Int { @team?.divers.size else 0 }
+
 pub spec fn follows_buoyancy(before: Lane, after: Lane, water: Water) -> Bool {
   earlier = before.team else return after.team is none
   after.team is some(later) and moved_by_buoyancy(earlier, later, water)

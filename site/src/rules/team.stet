@@ -14,6 +14,9 @@ pub const ring_depth = street_depth - ornament_height
 const slowest = 10
 const fastest = 290
 
+// No team weighs or displaces nearly this much, so no sum here can overflow.
+const kilogram = 1_000_000
+
 pub const most_divers = Name.all.size
 
 // The divers are listed from the top, and `depth` is the first one's. Every hook but the last holds
@@ -45,12 +48,20 @@ pub fn Team.lowest(self) -> Diver { @divers[@divers.size - 1] }
 pub fn Team.has(self, name: Name) -> Bool { @divers.any(diver => diver.name == name) }
 
 pub fn Team.position_of(self, name: Name) -> Size {
+  require @has(name)
+
   @divers.find_where(diver => diver.name == name) else panic("that diver is in another team")
 }
 
-pub fn Team.member(self, name: Name) -> Diver { @divers[@position_of(name)] }
+pub fn Team.member(self, name: Name) -> Diver {
+  require @has(name)
+
+  @divers[@position_of(name)]
+}
 
 pub fn Team.bubble_of(self, name: Name, water: Water) -> Int {
+  require @has(name)
+
   water.bubble(@member(name).air(), @depth_of(@position_of(name)))
 }
 
@@ -63,16 +74,20 @@ pub fn Team.depth_of(self, position: Int) -> Depth {
 pub fn Team.hook_depth(self) -> Depth { @depth_of(@divers.size) }
 
 pub fn Team.load(self) -> Int {
+  claim 0 < result <= kilogram
+
   @divers.sum(diver => diver.name.weight) + (@cargo?.load else 0)
 }
 
 // Each bubble is sized at its own depth.
 pub fn Team.displaced(self, water: Water) -> Int {
   claim result == range_list(0, @divers.size).sum(i => @divers[i].displaced(water, @depth_of(i)))
+  claim 0 <= result <= kilogram
   claim if water == warm_water { result > @divers.sum(diver => diver.name.weight) }
 
   var total = 0
   for position, diver in @divers {
+    invariant 0 <= total <= position * kilogram / most_divers
     invariant if water == warm_water {
       total >= @divers[..position].sum(above => above.name.weight) + position
     }
@@ -116,7 +131,7 @@ pub fn Team.drift(edit self, water: Water, step: Step) {
 
 // A push of a thirtieth of the load gives about half of the top speed.
 fn speed(push: Int, load: Int) -> Int {
-  require push >= 0 and load > 0
+  require 0 <= push <= kilogram and 0 < load <= kilogram
   claim result >= slowest
 
   slowest + (fastest - slowest) * 30 * push / (30 * push + load)
@@ -131,6 +146,8 @@ pub fn Team.pick_up(edit self, ornament: Ornament) {
 pub fn Team.let_go(edit self) { @cargo = none }
 
 pub fn Team.trim(edit self, name: Name, trim: Trim) {
+  proved require @has(name)
+
   position = @position_of(name)
   @divers[position].trim = trim
 }

@@ -1,4 +1,6 @@
 // The bottle plays itself. Each diver has a note, so a long squeeze runs down the scale.
+must not panic
+
 import ./avenue { Ornament }
 import ./bottle { Bottle }
 import ./diver { Name }
