@@ -1,7 +1,10 @@
 // A team is one diver, or several that are hooked one below another. It moves as one body.
 import ./avenue { Ornament }
 import ./diver { Diver, Name, Trim, warmth_lifts_any_diver }
-import ./water { Depth, Step, Water, centimeter, street_depth, warm_water }
+import ./water {
+  Depth, Step, Water, centimeter, street_depth, warm_water, depth_never_swells_a_bubble,
+  warm_water_swells_a_bubble_most,
+}
 
 // A diver is measured from the ring on its head to its hook.
 pub const diver_height = 14 * centimeter
@@ -177,4 +180,32 @@ pub fn Team.unhook(edit self) -> Team {
 pub proof fn no_diver_is_lost_for_good(team: Team) {
   require team.cargo is none
   claim team.displaced(warm_water) > team.load()
+}
+
+pub proof fn depth_never_adds_lift(team: Team, water: Water, depth: Depth, deeper: Depth) {
+  require depth <= deeper <= team.floor()
+  claim team.lift_at(water, deeper) <= team.lift_at(water, depth)
+
+  prove every i in 0..team.divers.size {
+    team.divers[i].displaced(water, deeper + i * diver_height)
+      <= team.divers[i].displaced(water, depth + i * diver_height)
+  } by {
+    depth_never_swells_a_bubble(
+      water,
+      team.divers[i].air(),
+      depth + i * diver_height,
+      deeper + i * diver_height,
+    )
+  }
+}
+
+pub proof fn warm_water_lifts_most(team: Team, water: Water) {
+  claim team.lift(water) <= team.lift(warm_water)
+
+  prove every i in 0..team.divers.size {
+    team.divers[i].displaced(water, team.depth_of(i))
+      <= team.divers[i].displaced(warm_water, team.depth_of(i))
+  } by {
+    warm_water_swells_a_bubble_most(water, team.divers[i].air(), team.depth_of(i))
+  }
 }

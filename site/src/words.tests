@@ -1,0 +1,45 @@
+import ./rules/playing { after_first_dive, hold, left_alone, squeezed }
+
+fn verdict(team: Team, water: Water) -> Text { "{headline(team, water)} {reason(team, water)}" }
+
+// The gentlest squeeze at which a team displaces exactly its load.
+fn balanced(team: Team) -> Water {
+  for squeeze in 0..=60_000 {
+    if team.lift(Water { squeeze }) == 0 { return Water { squeeze } }
+  }
+
+  panic("no squeeze balances this team")
+}
+
+test "a diver that displaces exactly its load is never said to rise or sink" {
+  var bottle = Bottle()
+  for (time, expected) in [
+    (0s, "Pip is floating. Fully under, the water pushed aside is enough to hold up the load."),
+    (3s, "Pip is hovering. The water pushed aside weighs exactly as much as the load."),
+    (9s, "Pip is on the bottom. Stop squeezing, and the air will swell again."),
+  ] {
+    hold(edit bottle, squeezed, time)
+    pip = bottle.team_of(:pip)
+    expect verdict(pip, balanced(pip)) == expected
+  }
+}
+
+test "a diver who's stuck is told to warm the water, whether or not it's being squeezed" {
+  expect verdict(after_first_dive().team_of(:bruno), each(left_alone, squeezed))
+    == "Bruno is stuck. Down here the air is too small, even with no squeeze. Warm the water."
+}
+
+test "in a chain that's anchored, it's the lowest diver who has to let go" {
+  var bottle = Bottle()
+  bottle.hook(:post_office, :inn)
+  bottle.move(:inn, :park)
+  hold(edit bottle, squeezed, 15s)
+  expect verdict(bottle.team_of(:pip), bottle.water)
+    == "Pip and Mabel are anchored. Even warmth won’t lift this. Let it go, then add air or hook on a friend."
+
+  expect news(bottle) == "Bruno needs warmth"
+  bottle.let_go(:bakery)
+  expect news(bottle) == "Mabel has to let go"
+  bottle.let_go(:park)
+  expect news(bottle) is none
+}
