@@ -5,7 +5,7 @@ import random
 import ./avenue { Building, Ornament }
 import ./diver { Diver, Name, Trim }
 import ./lane { Lane, Loose, falls_or_is_caught, follows_buoyancy }
-import ./team { Team, most_divers, ring_depth }
+import ./team { Team, is_trimmed, most_divers, ring_depth }
 import ./water { Step, Water }
 
 part counting
@@ -180,11 +180,33 @@ pub fn Bottle.is_lit(self, building: Building) -> Bool {
   }
 }
 
+spec fn changes_only_teams_over(
+  before: Bottle,
+  after: Bottle,
+  one: Building,
+  two: Building,
+) -> Bool {
+  every i in 0..lane_count {
+    i == Int(one) or i == Int(two) or after.lanes[i].team == before.lanes[i].team
+  }
+}
+
 // Drops a team's cargo, if it has any. That falls to the nearest clear part of the street.
 pub fn Bottle.let_go(edit self, building: Building) {
   claim never panics
   claim @team_over(building)?.cargo is none
   claim every other: Building { @team_over(other)?.depth == old @team_over(other)?.depth }
+  claim @team_over(building)?.divers == old @team_over(building)?.divers
+  claim changes_only_teams_over(old self, self, building, building)
+  claim if old @team_over(building) is some(holder) and holder.cargo is some(dropped) {
+    any lane in @lanes {
+      lane.loose?.ornament == dropped and lane.loose?.depth == holder.hook_depth()
+    }
+  }
+
+  claim if old @lanes[Int(building)].loose is none {
+    @lanes[Int(building)].loose?.ornament == old @team_over(building)?.cargo
+  }
 
   var team = @team_over(building) else return
   ornament = team.cargo else return
@@ -201,6 +223,13 @@ fn Bottle.team_in_reach(self, building: Building) -> Team? {
 }
 
 pub fn Bottle.trim(edit self, name: Name, trim: Trim) {
+  spec over = old @lane_of(name)
+  spec before = old @team_of(name)
+  claim changes_only_teams_over(old self, self, over, over)
+  claim if before.depth == 0 {
+    @team_over(over) is some(after) and is_trimmed(before, after, name, trim)
+  }
+
   building = @lane_of(name)
   var team = @team_in_reach(building) else return
   team.trim(name, trim)
@@ -214,6 +243,13 @@ pub fn Bottle.can_move(self, from: Building, to: Building) -> Bool {
 
 // Moves a team along the surface. It changes places with any team that's floating there.
 pub fn Bottle.move(edit self, from: Building, to: Building) {
+  claim changes_only_teams_over(old self, self, from, to)
+  claim if old @team_over(from)?.depth == 0 and (old @team_over(to)?.depth else 0) == 0 {
+    @team_over(to) == old @team_over(from) and @team_over(from) == old @team_over(to)
+  } else {
+    identical(self, old self)
+  }
+
   if not @can_move(from, to) { return }
   (moved, other) = (@team_over(from), @team_over(to))
   @lanes[Int(from)].team = other
@@ -236,6 +272,21 @@ pub fn Bottle.can_hook(self, lower: Building, upper: Building) -> Bool {
 }
 
 pub fn Bottle.hook(edit self, lower: Building, upper: Building) {
+  claim changes_only_teams_over(old self, self, lower, upper)
+  claim if lower != upper
+      and old @team_over(upper) is some(above)
+      and above.depth == 0
+      and above.cargo is none
+      and old @team_over(lower) is some(below)
+      and below.depth == 0 {
+    @team_over(upper) is some(chain)
+      and chain.divers == above.divers + below.divers
+      and chain.cargo == below.cargo
+      and chain.depth == 0
+  } else {
+    identical(self, old self)
+  }
+
   if not @can_hook(lower, upper) { return }
   var team = @team_over(upper) else return
   proof two_teams_fit_in_one(self, lower, upper)
@@ -248,9 +299,28 @@ pub fn Bottle.can_unhook(self, building: Building) -> Bool {
   @team_in_reach(building) is some(team) and team.divers.size > 1
 }
 
+spec fn is_parted(chain: Team, upper: Team?, lower: Team?) -> Bool {
+  rest = upper else return false
+  freed = lower else return false
+  freed.divers.size == 1
+    and rest.divers + freed.divers == chain.divers
+    and freed.cargo == chain.cargo
+    and rest.depth == chain.depth
+    and freed.hook_depth() == chain.hook_depth()
+}
+
 // Frees the lowest diver of a chain, into the nearest empty lane.
 pub fn Bottle.unhook(edit self, building: Building) {
   claim never panics
+  claim if old @team_over(building) is some(chain) and chain.depth == 0 and chain.divers.size > 1 {
+    any other: Building {
+      old @team_over(other) is none
+        and changes_only_teams_over(old self, self, building, other)
+        and is_parted(chain, @team_over(building), @team_over(other))
+    }
+  } else {
+    identical(self, old self)
+  }
 
   if not @can_unhook(building) { return }
   var team = @team_over(building) else return
@@ -258,6 +328,7 @@ pub fn Bottle.unhook(edit self, building: Building) {
   empty = nearest(@lanes, building, lane => lane.team is none)
   @lanes[empty].team = team.unhook()
   @lanes[Int(building)].team = team
+  prove changes_only_teams_over(old self, self, building, Building.all[empty])
 }
 
 // There are more lanes than divers or ornaments, so one is always free.

@@ -51,6 +51,17 @@ pub spec fn falls_or_is_caught(before: Lane, after: Lane) -> Bool {
 pub fn Lane.advance(edit self, building: Building, water: Water, step: Step) {
   claim follows_buoyancy(old self, self, water)
   claim falls_or_is_caught(old self, self)
+
+  // An empty hook that comes down to a stray ornament's ring doesn't miss it.
+  claim if old @team is some(before)
+      and before.cargo is none
+      and before.hook_depth() < ring_depth
+      and old @loose is some(lying)
+      and lying.depth == ring_depth
+      and lying.ornament.home != building {
+    @team is some(after) and (after.cargo == lying.ornament) == (after.hook_depth() >= ring_depth)
+  }
+
   claim every ornament: Ornament { @copies_of(ornament) == old @copies_of(ornament) }
   claim every name: Name { @divers_named(name) == old @divers_named(name) }
 

@@ -148,11 +148,22 @@ pub fn Team.pick_up(edit self, ornament: Ornament) {
 
 pub fn Team.let_go(edit self) { @cargo = none }
 
-pub fn Team.trim(edit self, name: Name, trim: Trim) {
-  proved require @has(name)
+pub spec fn is_trimmed(before: Team, after: Team, name: Name, trim: Trim) -> Bool {
+  after.depth == before.depth
+    and after.cargo == before.cargo
+    and after.divers
+      == before.divers.map(diver => if diver.name == name { Diver { name, trim } } else { diver })
+}
 
-  position = @position_of(name)
-  @divers[position].trim = trim
+pub fn Team.trim(edit self, name: Name, trim: Trim) {
+  claim is_trimmed(old self, self, name, trim)
+  claim every other: Name {
+    @divers.count(diver => diver.name == other) == (old @divers).count(diver => diver.name == other)
+  }
+
+  for edit diver in @divers {
+    if diver.name == name { diver.trim = trim }
+  }
 }
 
 // Hangs another team from this one's free hook, with whatever that team is carrying.
