@@ -4,7 +4,7 @@ must not panic
 import random
 import ./avenue { Building, Ornament }
 import ./diver { Diver, Name, Trim }
-import ./lane { Lane, Loose, falls_or_is_caught, follows_buoyancy }
+import ./lane { Lane, Loose, falls_or_is_caught, follows_buoyancy, makes_headway }
 import ./team { Team, is_trimmed, most_divers, ring_depth }
 import ./water { Step, Water }
 
@@ -84,6 +84,7 @@ pub fn Bottle.advance(edit self, wanted: Water, step: Step) {
   claim never panics
   claim @water == old @water.toward(wanted, step)
   claim every i in 0..lane_count { follows_buoyancy(old @lanes[i], @lanes[i], @water) }
+  claim every i in 0..lane_count { makes_headway(old @lanes[i], @lanes[i], @water, step) }
   claim every i in 0..lane_count { falls_or_is_caught(old @lanes[i], @lanes[i]) }
 
   @water = @water.toward(wanted, step)

@@ -1,7 +1,7 @@
 // A lane is the column of water over one building. It has room for one team and one loose ornament.
 import ./avenue { Building, Ornament }
 import ./diver { Name }
-import ./team { Team, moved_by_buoyancy, ring_depth }
+import ./team { Team, moved_by_buoyancy, ring_depth, slowest }
 import ./water { Depth, Step, Water }
 
 // This is faster than any diver, so that a hook never overtakes what it has dropped.
@@ -35,6 +35,15 @@ pub spec fn follows_buoyancy(before: Lane, after: Lane, water: Water) -> Bool {
   after.team is some(later) and moved_by_buoyancy(earlier, later, water)
 }
 
+// A team with lift to spare gets somewhere, and catches nothing on its way.
+pub spec fn makes_headway(before: Lane, after: Lane, water: Water, step: Step) -> Bool {
+  earlier = before.team else return true
+  earlier.lift(water) <= 0
+    or (after.team is some(later)
+      and later.cargo == earlier.cargo
+      and later.depth <= max(earlier.depth - slowest * step, 0))
+}
+
 // A loose ornament never rises. It falls until it lands, and only a hook that has come down to its
 // ring can take it from there. Nothing slips off a hook by itself.
 pub spec fn falls_or_is_caught(before: Lane, after: Lane) -> Bool {
@@ -50,6 +59,7 @@ pub spec fn falls_or_is_caught(before: Lane, after: Lane) -> Bool {
 
 pub fn Lane.advance(edit self, building: Building, water: Water, step: Step) {
   claim follows_buoyancy(old self, self, water)
+  claim makes_headway(old self, self, water, step)
   claim falls_or_is_caught(old self, self)
 
   // An empty hook that comes down to a stray ornament's ring doesn't miss it.

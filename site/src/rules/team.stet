@@ -14,7 +14,7 @@ pub const ornament_height = 9 * centimeter
 pub const ring_depth = street_depth - ornament_height
 
 // Speeds are in micrometers a millisecond.
-const slowest = 10
+pub const slowest = 10
 const fastest = 290
 
 // No team weighs or displaces nearly this much, so no sum here can overflow.
@@ -125,6 +125,7 @@ pub spec fn moved_by_buoyancy(before: Team, after: Team, water: Water) -> Bool {
 // no velocity to remember, and just goes the way that it's pushed.
 pub fn Team.drift(edit self, water: Water, step: Step) {
   claim moved_by_buoyancy(old self, self, water) and @cargo == old @cargo
+  claim if old @lift(water) > 0 { @depth <= max(old @depth - slowest * step, 0) }
 
   lift = @lift(water)
   distance = speed(lift.abs(), @load()) * step

@@ -60,8 +60,15 @@ fn Water.warmed(self, air: Air) -> Int {
 
 pub fn Water.unsqueezed(self) -> Water { Water { ..self, squeeze: 0 } }
 
+spec fn approaches(before: Int, after: Int, goal: Int) -> Bool {
+  after == goal or before < after < goal or goal < after < before
+}
+
 // The water one step later, on its way to what the hands and the warmer ask for.
 pub fn Water.toward(self, wanted: Water, step: Step) -> Water {
+  claim approaches(@squeeze, result.squeeze, wanted.squeeze)
+  claim approaches(@temperature, result.temperature, wanted.temperature)
+
   Water {
     squeeze: wanted.squeeze.clamp(@squeeze - easing_rate * step, @squeeze + squeezing_rate * step),
     temperature: wanted.temperature.clamp(
