@@ -62,14 +62,29 @@ pub fn Bottle.new() -> Bottle {
   }
 }
 
-// A fresh bottle, whose ornaments have been washed anywhere but home.
+// A fresh bottle, whose ornaments have been washed anywhere but home. The claims leave 309 ways
+// for them to lie, and a test finishes the avenue from each.
 pub fn Bottle.flooded(seed: Int) -> Bottle {
+  claim result.water == Water {}
+  claim every i in 0..lane_count { result.lanes[i].team == Bottle().lanes[i].team }
+  claim all_lie_astray(result)
+
   var bottle = Bottle(), current = random.new(seed)
   for _ in 0..40 {
+    invariant all_lie_astray(bottle)
+
     bottle.wash(Building.all[current.below(lane_count)], Building.all[current.below(lane_count)])
   }
 
   bottle
+}
+
+spec fn all_lie_astray(bottle: Bottle) -> Bool {
+  every i in 0..lane_count {
+    if bottle.lanes[i].loose is some(loose) {
+      loose.depth == ring_depth and Int(loose.ornament.home) != i
+    }
+  }
 }
 
 fn Bottle.wash(edit self, here: Building, there: Building) {

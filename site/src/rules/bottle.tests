@@ -103,6 +103,67 @@ test "a flood leaves no ornament at home" (seed: Int) {
 
 expect Bottle.flooded(1) != Bottle.flooded(2)
 
+fn hold_until(edit bottle: Bottle, wanted: Water, is_done: fn(Bottle) -> Bool) {
+  for _ in 0..100 {
+    if is_done(bottle) { return }
+    hold(edit bottle, wanted, 200ms)
+  }
+
+  panic("a child would have given up after twenty seconds")
+}
+
+fn carry(edit bottle: Bottle, ornament: Ornament, to: Building) {
+  bottle.move(bottle.lane_of(:pip), bottle.place_of(ornament).building)
+  hold_until(edit bottle, squeezed, now => now.team_of(:pip).cargo == ornament)
+  hold_until(edit bottle, left_alone, now => now.team_of(:pip).is_at_top())
+  bottle.move(bottle.lane_of(:pip), to)
+  bottle.let_go(to)
+  hold_until(edit bottle, left_alone, now => now.place_of(ornament).hold == :on_the_bottom)
+}
+
+// One chain of all five divers can lift anything. When strays block each other's doorsteps, one of
+// them waits in the park.
+fn finish(edit bottle: Bottle) {
+  for name in Name.all {
+    bottle.trim(name, 155)
+    bottle.hook(bottle.lane_of(name), bottle.lane_of(:pip))
+  }
+
+  for _ in 0..2 * Ornament.all.size {
+    strays = Ornament.all.filter(ornament => not bottle.is_home(ornament))
+    first = strays.first() else return
+    match strays.first_where(stray => not bottle.has_ornament_outside(stray.home)) {
+      some(stray) => carry(edit bottle, stray, stray.home)
+      none => carry(edit bottle, first, :park)
+    }
+  }
+}
+
+// Every way to put each of these ornaments by a different building, and none by its own.
+fn scatterings(ornaments: [Ornament]) -> List<List<Building>> {
+  first = ornaments.first() else return [[]]
+  var found = List<List<Building>>()
+  for rest in scatterings(ornaments[1..]) {
+    for building in Building.all {
+      if building != first.home and not rest.has(building) { found.push([building] + rest) }
+    }
+  }
+
+  found
+}
+
+test "every avenue that a flood could leave can be finished" {
+  floods = scatterings(Ornament.all)
+  expect floods.size == 309
+  for buildings in floods {
+    var lanes = Bottle().lanes.map(lane => Lane { team: lane.team })
+    for i, ornament in Ornament.all { lanes[Int(buildings[i])].loose = Loose { ornament } }
+    var bottle = Bottle { lanes }
+    finish(edit bottle)
+    expect Building.all.all(building => bottle.is_lit(building))
+  }
+}
+
 type Move =
   | wait(Water)
   | dive
@@ -112,10 +173,7 @@ type Move =
   | unhook(Building)
   | let_go(Building)
 
-test "after any play at all, letting go and warming bring every diver home" (
-  seed: u8,
-  moves: List<Move>,
-) {
+fn after_playing(seed: u8, moves: [Move]) -> Bottle {
   var bottle = Bottle.flooded(seed)
   for next in moves {
     match next {
@@ -132,9 +190,20 @@ test "after any play at all, letting go and warming bring every diver home" (
     }
   }
 
+  bottle
+}
+
+test "after any play at all, every diver can be brought home, and the avenue finished" (
+  seed: u8,
+  moves: List<Move>,
+) {
+  var bottle = after_playing(seed, moves)
   hold(edit bottle, warm_water, 15s)
   for building in Building.all { bottle.let_go(building) }
   hold(edit bottle, warm_water, 15s)
   expect floating(bottle) == Name.all
   expect Ornament.all.all(ornament => bottle.place_of(ornament).hold == :on_the_bottom)
+
+  finish(edit bottle)
+  expect bottle.is_restored()
 }
