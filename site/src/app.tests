@@ -1,9 +1,13 @@
-import test_tabs { BrowserTab, css, role, wait }
+import test_tabs { BrowserTab, becomes_true, css, role, wait }
 import ./browsing {
   diver_depths, drawn_at, first_dive, hook, open_bottle, squeeze_for, steady, text_of,
 }
 
 with test_tabs
+
+fn kilopascals(tab: BrowserTab) -> Int {
+  text_of(tab, "#squeeze").replace(" kPa", "").to_int() else panic("not a number")
+}
 
 test "a steady squeeze shrinks every bubble, and sinks only the divers with least to spare" {
   tab = open_bottle()
@@ -79,6 +83,31 @@ test "a press that slides off the button still ends when it's let go" {
   tab.pointer_up()
   wait(2s)
   expect text_of(tab, "#squeeze") == "0 kPa"
+}
+
+test "a tab that was hidden for minutes carries on from where it was" {
+  tab = open_bottle()
+  tab.type(steady, "60")
+  wait(1s)
+  tab.hide()
+  before = kilopascals(tab)
+  wait(5m)
+  tab.show()
+  expect becomes_true(1s, () => kilopascals(tab) > before)
+
+  // A squeeze grows by 2.5 kPa in a quarter of a second.
+  expect kilopascals(tab) - before is 2 | 3
+}
+
+test "the water keeps the same time at any frame rate" {
+  tab = open_bottle()
+  tab.set_frame_rate(each(4, 30, 144))
+  wait(1s)
+  tab.type(steady, "60")
+  wait(3s)
+
+  // It grows by 10 kPa a second.
+  expect kilopascals(tab) == 30
 }
 
 test "a line shows how deep is too deep, until the water is warmed" {

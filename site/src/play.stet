@@ -89,6 +89,9 @@ fn next_frame_ms() -> Int {
 }
 
 fn pass_time(milliseconds: Int) {
+  // No frame plays more than a quarter of a second, however long the tab was hidden.
+  proved require milliseconds <= 250
+
   var left = milliseconds
   while left > 0 {
     step = min(left, longest_step)
