@@ -2,12 +2,18 @@ import widgets/dialog
 import widgets/toasts
 import widgets/tooltips
 import ./keys
+import ./logbook
 import ./panels/controls { Controls }
 import ./panels/guide { Guide }
 import ./panels/inspector { Inspector }
 import ./panels/salvage { Salvage }
 import ./panels/toolbar { Toolbar }
 import ./picture/scene { Scene }
+import ./play
+
+// Neither the bottle nor the discoveries are thrown away without asking.
+claim before play.start_with(_) { dialog.confirm returned true }
+claim before logbook.forget() { dialog.confirm returned true }
 
 view Page() {
   <main class="dark" on.keydown={keys.press(event)} on.keyup={keys.release(event)}>
