@@ -73,6 +73,16 @@ test "the bottle stays squeezed until the last finger leaves it, or the touch is
   expect text_of(tab, "#squeeze") == "0 kPa"
 }
 
+test "a touch on the button ends its squeeze when it's interrupted" {
+  tab = open_bottle()
+  tab.finger_down("Hold to squeeze", 20.0, 20.0)
+  wait(7s)
+  expect text_of(tab, "#squeeze") == "60 kPa"
+  tab.cancel_touch()
+  wait(2s)
+  expect text_of(tab, "#squeeze") == "0 kPa"
+}
+
 test "a press that slides off the button still ends when it's let go" {
   tab = open_bottle()
   tab.hover("Hold to squeeze")

@@ -31,6 +31,9 @@ test "dragging a diver under another hooks them together" {
   drop(tab)
   expect drawn_at(tab, "#diver-otto") == (4, 14)
   expect text_of(tab, ".name-tag") == "Pip | Mabel | Juno | Bruno +1"
+
+  drag(tab, (160.0, 230.0), (400.0, 400.0))
+  expect text_of(tab, "#label") == "Hook under Otto"
 }
 
 test "a diver that's dropped outside the bottle stays where it was" {
@@ -84,4 +87,24 @@ test "a squeeze that happens to land on a sunken ornament is still a squeeze, an
   expect text_of(tab, "#squeeze") == "60 kPa"
   drop(tab)
   expect text_of(tab, "#squeeze, #verdict b") == "0 kPa | Bruno is stuck."
+}
+
+test "tapping a diver only chooses it, and tapping its ornament drops that even on the bottom" {
+  set_time_limit(120s)
+  tab = first_dive()
+  drag(tab, (400.0, 690.0), (400.0, 690.0))
+  drop(tab)
+  expect text_of(tab, "#verdict b") == "Bruno is stuck."
+  drag(tab, (400.0, 765.0), (400.0, 765.0))
+  drop(tab)
+  expect text_of(tab, "#verdict b") == "Bruno is rising."
+  expect tab.texts(css(".whereabouts"))[3] == "By the bakery"
+}
+
+test "only the main button chooses a diver" {
+  tab = open_bottle()
+  tab.right_click(css("#diver-otto"))
+  expect text_of(tab, "#verdict b") == "Pip is floating."
+  drag(tab, (280.0, 230.0), (280.0, 230.0))
+  expect text_of(tab, "#verdict b") == "Otto is floating."
 }

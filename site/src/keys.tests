@@ -25,12 +25,24 @@ test "a squeeze ends when its key is let go inside a dialog" {
   expect text_of(tab, "#squeeze") == "0 kPa"
 }
 
-test "holding W doesn't flick the warmer on and off" {
+test "holding W doesn't flick the warmer on and off, and a second press turns it off" {
   tab = open_bottle()
   tab.key_down("w")
   tab.key_repeat("w")
   wait(6s)
   expect text_of(tab, "#temperature") == "60 °C"
+  tab.key_up("w")
+  tab.press("w")
+  wait(9s)
+  expect text_of(tab, "#temperature") == "20 °C"
+}
+
+test "D moves the chosen diver right, and A moves it back" {
+  tab = open_bottle()
+  tab.press("d")
+  expect text_of(tab, "#over") == "Over the post office"
+  tab.press("a")
+  expect text_of(tab, "#over") == "Over the inn"
 }
 
 test "the lantern can be taken home by keys alone" {

@@ -94,3 +94,22 @@ test "the menu of hooks closes if its diver sinks" {
   wait(3s)
   expect tab.count(role(:menu)) == 0
 }
+
+test "handling a diver disturbs neither the squeeze nor the warmth" {
+  tab = first_dive()
+  tab.type(steady, "3")
+  tab.click("Warm the water")
+  wait(6s)
+  always(
+    () => text_of(tab, "#squeeze, #temperature") == "3 kPa | 60 °C",
+    () => {
+      tab.type("Trim the bubble", "155")
+      expect text_of(tab, "#sinks-at") == "Too warm to sink"
+      tab.click("Move right")
+      hook(tab, "Otto", "Pip")
+      tab.click("Unhook Otto")
+      tab.click("Let go of the lantern")
+      wait(1s)
+    },
+  )
+}
