@@ -41,7 +41,7 @@ test "cargo adds to the load, and moves the line that the air has to reach" {
   squeeze_for(tab, 15s)
   wait(3s)
   expect figures(tab) == "Air at 77 cm | 2.93 ml | 4,450 mg | 4,331 mg"
-  expect text_of(tab, "#verdict b") == "Bruno is stuck."
+  expect text_of(tab, "#verdict b") == "Bruno is stuck." and tab.count(css("#load-pan .bell")) == 1
 
   // The air starts at 26.5, and he needs 24 × 3050 ÷ 2100 of it.
   expect tab.attribute(css(".float-line"), "transform") == "translate(0.0 61.4)"
