@@ -161,6 +161,7 @@ test "the whole avenue can be lit by following the guide" {
   deliver(tab, "Otto", "Move left", 2, "lantern")
   wait(8s)
   expect text_of(tab, ".building.lit") == "inn | post office | belfry | bakery"
+  expect text_of(tab, "#found-count, #home-count") == "5 of 9 discovered | 4 of 5 home"
 
   hook(tab, "Juno", "Bruno")
   for _ in 0..2 { tab.click("Move right") }

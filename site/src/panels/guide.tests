@@ -6,6 +6,8 @@ with test_tabs
 test "an answer appears once it has been seen, and Next skips what's already discovered" {
   tab = open_bottle()
   expect text_of(tab, "#found-count, .lesson h2, #answer") == "0 of 9 discovered | Sink a diver"
+  expect tab.has_text(css(".lesson"), "Press the bottle, and keep pressing")
+  expect not tab.has_text(css(".lesson"), "The bubble!")
   squeeze_for(tab, 7s)
   expect tab.has_text(css("#answer"), "The bubble!")
   expect tab.is_visible("Discovered: Send all five down") and tab.count(css(".bead.found")) == 2

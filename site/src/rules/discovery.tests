@@ -50,3 +50,20 @@ test "the hovering clock starts over when a diver touches the top" {
   lookout.watch(Bottle(), 20)
   expect lookout.seconds_adrift() == 0 and not lookout.sees(:hovering, bottle)
 }
+
+test "a delivery counts when the first ornament lands at home" {
+  var bottle = after_first_dive()
+  bottle.move(:town_hall, :inn)
+  bottle.let_go(:inn)
+  expect seen(edit bottle, left_alone, 2s) == [:sinking, :lifting]
+  expect seen(edit bottle, left_alone, 1s) == [:sinking, :lifting, :delivering]
+}
+
+test "teamwork counts when the horse is raised, and not when it's only caught" {
+  var bottle = Bottle()
+  bottle.hook(:belfry, :bakery)
+  bottle.move(:bakery, :park)
+  expect not seen(edit bottle, squeezed, 15s).has(:teamwork)
+  expect bottle.team_of(:juno).cargo == :horse
+  expect seen(edit bottle, warm_water, 15s).has(:teamwork)
+}
