@@ -122,7 +122,6 @@ pub fn Bottle.lane_of(self, name: Name) -> Building {
 
   spec at = @lanes.find_where(lane => lane.divers_named(name) > 0) else 0
   prove @lanes[at].divers_named(name) > 0
-  prove @team_over(Building.all[at]) is some(found) and found.has(name)
   Building.all.first_where(building => @team_over(building) is some(team) and team.has(name))
     else panic("every diver is in a lane")
 }

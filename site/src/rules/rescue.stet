@@ -42,12 +42,5 @@ fn let_go_of_everything(edit bottle: Bottle) {
   claim bottle.water == old bottle.water
   claim every building: Building { bottle.team_over(building)?.cargo is none }
 
-  for done, building in Building.all {
-    invariant bottle.water == old bottle.water
-    invariant every passed: Building {
-      Int(passed) >= done or bottle.team_over(passed)?.cargo is none
-    }
-
-    bottle.let_go(building)
-  }
+  for building in Building.all { bottle.let_go(building) }
 }

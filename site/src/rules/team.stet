@@ -95,6 +95,7 @@ pub fn Team.displaced(self, water: Water) -> Int {
       total >= @divers[..position].sum(above => above.name.weight) + position
     }
 
+    // In warm water, each diver holds up at least its own glass.
     proof warmth_lifts_any_diver(diver, @depth_of(position))
     total += diver.displaced(water, @depth_of(position))
   }
@@ -218,6 +219,7 @@ pub proof fn warm_water_lifts_most(team: Team, water: Water) {
     team.divers[i].displaced(water, team.depth_of(i))
       <= team.divers[i].displaced(warm_water, team.depth_of(i))
   } by {
+    // What's true of each bubble is true of their sum.
     warm_water_swells_a_bubble_most(water, team.divers[i].air(), team.depth_of(i))
   }
 }

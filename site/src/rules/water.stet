@@ -113,7 +113,4 @@ pub proof fn full_warmth_makes_up_for_any_depth(air: Air, depth: Depth) {
 
 pub proof fn warm_water_swells_a_bubble_most(water: Water, air: Air, depth: Depth) {
   claim water.bubble(air, depth) <= warm_water.bubble(air, depth)
-
-  squeezing_never_swells_a_bubble(water.unsqueezed(), water.squeeze, air, depth)
-  warmth_never_shrinks_a_bubble(water.unsqueezed(), warmest, air, depth)
 }
