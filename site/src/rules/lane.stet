@@ -2,7 +2,7 @@
 import ./avenue { Building, Ornament }
 import ./diver { Name }
 import ./team { Team, moved_by_buoyancy, ring_depth, slowest }
-import ./water { Depth, Step, Water }
+import ./water { Depth, Step, Water, centimeter }
 
 // This is faster than any diver, so that a hook never overtakes what it has dropped.
 const falling_speed = 340
@@ -54,6 +54,9 @@ pub spec fn falls_or_is_caught(before: Lane, after: Lane) -> Bool {
     none => after.team is some(team)
       and team.cargo == earlier.ornament
       and team.hook_depth() == ring_depth
+      and ring_depth - earlier.depth < centimeter
+      and before.team is some(catcher)
+      and 0 < ring_depth - catcher.hook_depth() < centimeter
   }
 }
 

@@ -137,7 +137,7 @@ pub fn Team.drift(edit self, water: Water, step: Step) {
 // A push of a thirtieth of the load gives about half of the top speed.
 fn speed(push: Int, load: Int) -> Int {
   require 0 <= push <= kilogram and 0 < load <= kilogram
-  claim result >= slowest
+  claim slowest <= result <= fastest
 
   slowest + (fastest - slowest) * 30 * push / (30 * push + load)
 }
