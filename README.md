@@ -29,21 +29,36 @@ It's written in Stet, whose pages are experimental. It has only been tried in Ch
 
 ## The rules
 
-These are proved. The claims are in site/src/rules, and most are about calls that return. A step of time is also proved never to panic in the bottle's rules.
+### Proved
 
-1. **Whether a diver rises depends only on its load and the water it displaces at its present depth.** In each step of time it rises just when it displaces more than its load, and sinks just when it displaces less, unless the surface or the street is in the way. Trimming, moving, hooking and unhooking leave alone every team that's down, and letting go changes nobody's depth.
-2. **One squeeze reaches every diver equally.** Every diver moves by the same water, and a squeeze adds the same pressure at every depth.
-3. **Each ornament is on the bottom, falling or on exactly one hook,** whatever is done to the bottle. No diver is lost or doubled either.
-4. **A bubble behaves.** Squeezing or depth never swells it, and warmth never shrinks it.
-5. **Nobody is lost for good.** With an empty hook, no squeeze and full warmth, any diver or chain displaces more than its load at any depth. In cool water, a full squeeze leaves any one diver displacing less than it weighs.
-6. **The advice is sound.** A team that's judged to be held down would rise if the squeeze ended. One that's judged to need warmth would rise in fully warm water with no squeeze, and one that's judged to be overloaded has something to let go of.
+The claims are in site/src/rules, apart from the last rule's, which are in app.stet and play.stet. *Handling* means trimming, moving, hooking, unhooking and letting go. What it has to leave alone is claimed on the type `Bottle`, so that also binds any method that's added later.
 
-These are only tested.
+1. **Whether a diver rises depends only on its load and the water it displaces at its present depth.** In each step of time it rises just when it displaces more than its load, and sinks just when it displaces less, unless the surface or the street is in the way. Letting go changes nobody's depth, and all other handling leaves alone every team that's down.
+2. **One squeeze reaches every diver equally.** Every diver moves by the same water, and a squeeze adds the same pressure at every depth. Handling never changes the water. Each step of time takes the squeeze and the warmth toward what's asked for, and never past it.
+3. **Each ornament is on the bottom, falling or on exactly one hook,** whatever is done to the bottle, and that's the place that the page is given for it. No diver is lost or doubled either, and the page is given its true lane.
+4. **A loose ornament never rises, and one that's home stays home.** It falls until it lands, and only a hook that has come down to it can take it away. Handling never moves it.
+5. **A bubble behaves.** Squeezing or depth never swells it, and warmth never shrinks it. In cool water, a full squeeze leaves any one diver displacing less than it weighs.
+6. **Nobody is lost for good.** From any bottle at all, stop squeezing and turn on the warmer, and after five seconds let go of everything. A minute and a half later, every team is at the top.
+7. **A team does what it's judged to be doing,** whether that's floating, rising, hovering, sinking or staying on the bottom. That includes one that displaces exactly its load.
+8. **The advice is sound.** A team that's judged to be held down would have lift all the way up if the squeeze ended. One that needs warmth wouldn't rise even with no squeeze, but would have lift all the way up with no squeeze and full warmth. One that's overloaded can't rise in any water, and has something to let go of. With no squeeze, a team can't rise from its "too deep" line or below, and has lift anywhere that's a centimeter or more above it.
+9. **Handling does what was asked** whenever it's allowed, and changes no other team. A dropped ornament starts at its hook's depth, and stays in that lane if it's clear. An empty hook that comes down to a stray ornament catches it.
+10. **Nothing that's done to the bottle panics,** and nor does finding a diver or an ornament, working out the advice or choosing the chimes.
+11. **The page asks before it floods the bottle or forgets the discoveries, and it passes at most a quarter of a second at a time.** These two rest on Stet's experimental model of a page.
 
-- That the load, the pressure and the gas law have the right numbers in them. The claims share those functions with the code, so tests compare them with sums done by hand and with the textbook's formulas.
-- That trimming, moving, hooking and catching do what was asked, where a dropped ornament lands, and that the first avenue can be finished.
-- The discoveries, and the "too deep" line.
-- All that the page shows, and its pointer, touch and keys. The tests read back the figures, the gauge, the scales and where things are drawn. They check which chimes are chosen, but not how those sound.
+The proofs stop at the rules' answers. They don't show that a button calls the right rule, or that a view draws what it's given. Those about handling and time don't cover a new flood, which replaces the whole bottle.
+
+### Only tested
+
+- That the load, the depths in a chain, the pressure and the gas law have the right numbers in them, and so does the lift at another depth or with no squeeze. The claims share those functions with the code, so tests compare them with sums done by hand and with the textbook's formulas.
+- That every avenue can be finished. A flood is proved to leave fresh divers and water, with each ornament on the street and away from home. There are 309 such avenues, and a test plays each one to the end. Another finishes bottles that have been played with at random.
+- That a hidden tab carries on from where it was, and that the water keeps the same time at 4, 30 and 144 frames a second.
+- That a freed diver or a crowded-out ornament goes to the *nearest* free lane, which lane an arrow moves to, and which buildings are lit.
+- The discoveries, and the sentence that goes with each judgment and piece of advice.
+- All that the page shows, and its pointer, touch and keys. The tests read back the figures, the gauge, the scales and where things are drawn. They check which chimes are chosen, but not how those sound. Colors, scenery and twirling aren't tested.
+
+### Checked as it runs
+
+Panics aren't ruled out in the views, the bobbing or the watch for discoveries. For instance, when a view asks a team about one of its divers, it's checked on each call that the diver is in that team.
 
 ## Other things that you'll notice
 
@@ -55,6 +70,6 @@ These are only tested.
 
 ## The code
 
-In site/src, rules/ has no vars or views. play.stet holds the bottle and runs it, picture/ draws it, and panels/ has the cards beside it.
+In site/src, rules/ has no vars or views. Its counting.stet and rescue.stet are only there for the proofs. play.stet holds the bottle and runs it, picture/ draws it, and panels/ has the cards beside it.
 
 The page uses Stet's look, icons, tabs, menus, dialogs, toasts, tooltips and shortcuts. It doesn't use extra/data_table, since the five ornaments are a short illustrated list, with no columns and nothing to sort.
