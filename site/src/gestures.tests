@@ -1,5 +1,5 @@
-import test_tabs { BrowserTab, css, wait }
-import ./browsing { drawn_at, first_dive, open_bottle, steady, text_of }
+import test_tabs { BrowserTab, becomes_true, css, wait }
+import ./browsing { drawn_at, first_dive, open_bottle, squeeze_for, steady, text_of }
 
 with test_tabs
 
@@ -87,6 +87,25 @@ test "a squeeze that happens to land on a sunken ornament is still a squeeze, an
   expect text_of(tab, "#squeeze") == "60 kPa"
   drop(tab)
   expect text_of(tab, "#squeeze, #verdict b") == "0 kPa | Bruno is stuck."
+}
+
+// Mabel is on her way back with the cat, and has a few centimeters to go.
+fn nearly_back() -> BrowserTab {
+  tab = open_bottle()
+  squeeze_for(tab, 15s)
+  expect becomes_true(15s, () => drawn_at(tab, "#diver-mabel").1 <= 10)
+  tab
+}
+
+test "a squeeze that lands on a rising ornament doesn't drop it when its diver reaches the top" {
+  set_time_limit(120s)
+  tab = nearly_back()
+  tab.point_at(css("#scene"), 220.0, 350.0)
+  tab.pointer_down()
+  wait(1s)
+  expect text_of(tab, "#squeeze, #verdict b") == "10 kPa | Mabel is floating."
+  tab.pointer_up()
+  expect tab.texts(css(".whereabouts"))[0] == "On Mabel’s hook"
 }
 
 test "tapping a diver only chooses it, and tapping its ornament drops that even on the bottom" {
