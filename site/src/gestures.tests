@@ -89,11 +89,13 @@ test "a squeeze that happens to land on a sunken ornament is still a squeeze, an
   expect text_of(tab, "#squeeze, #verdict b") == "0 kPa | Bruno is stuck."
 }
 
-// Mabel is on her way back with the cat, and has a few centimeters to go.
+// Pip is back at the top. Mabel is on her way with the cat, and has a few centimeters to go.
 fn nearly_back() -> BrowserTab {
   tab = open_bottle()
+  tab.type("Trim the bubble", "130")
   squeeze_for(tab, 15s)
   expect becomes_true(15s, () => drawn_at(tab, "#diver-mabel").1 <= 10)
+  expect text_of(tab, "#verdict b") == "Pip is floating."
   tab
 }
 
@@ -105,6 +107,20 @@ test "a squeeze that lands on a rising ornament doesn't drop it when its diver r
   wait(1s)
   expect text_of(tab, "#squeeze, #verdict b") == "10 kPa | Mabel is floating."
   tab.pointer_up()
+  expect tab.texts(css(".whereabouts"))[0] == "On Mabel’s hook"
+}
+
+test "a press that has been squeezing the bottle moves, hooks and drops nothing" {
+  set_time_limit(120s)
+  tab = nearly_back()
+
+  // It lands on Mabel or on the cat, and then stays, or slides to Pip's place or under his hook.
+  start = (220.0, each(290.0, 350.0))
+  drag(tab, start, each(start, (160.0, start.1 - 60.0), (160.0, start.1 + 30.0)))
+  wait(1s)
+  expect text_of(tab, "#squeeze, #verdict b") == "10 kPa | Mabel is floating."
+  drop(tab)
+  expect drawn_at(tab, "#diver-mabel").0 == 1 and drawn_at(tab, "#diver-pip").0 == 0
   expect tab.texts(css(".whereabouts"))[0] == "On Mabel’s hook"
 }
 
