@@ -10,10 +10,12 @@ const least_drag = 12.0
 // A press on a sunken team that outlasts this many milliseconds was meant as a squeeze.
 const longest_tap = 500.0
 
-// `ring` is where the team's top ring was when it was pressed.
+// `ring` is where the team's top ring was when it was pressed. If the team was down then, the press
+// is a squeeze, and stays one even if the team comes up.
 data Press {
   pointer: Int,
   handle: Handle,
+  is_squeeze: Bool,
   ring: Point,
   start: Point,
   started_at: F64,
@@ -30,7 +32,7 @@ pub live ghost: Ghost? = if @press is some(press) { ghost_of(press) } else { non
 
 fn ghost_of(held: Press) -> Ghost? {
   ring = held.ring + (try held.dragged_to) - held.start
-  if not play.bottle.team_of(held.handle.diver).is_at_top() { return none }
+  if held.is_squeeze or not play.bottle.team_of(held.handle.diver).is_at_top() { return none }
   Ghost { handle: held.handle, ring, drop: drop_at(play.bottle, held.handle.diver, ring) }
 }
 
@@ -49,13 +51,15 @@ pub fn begin(event: PointerEvent) {
 
   if @press is some(press) and press.pointer != event.id { return }
   team = play.bottle.team_of(handle.diver)
-  if not team.is_at_top() { play.grip(:pointer(event.id)) }
+  is_squeeze = not team.is_at_top()
+  if is_squeeze { play.grip(:pointer(event.id)) }
 
   pose = play.motion.of_diver(team.leader())
   play.choose(handle.diver)
   @press = Press {
     pointer: event.id,
     handle,
+    is_squeeze,
     ring: Point { x: pose.x, y: pose.y },
     start,
     started_at: event.time_stamp,
@@ -81,10 +85,9 @@ pub fn cancel(event: PointerEvent) {
 }
 
 fn carry_out(held: Press, now: F64) {
+  if held.is_squeeze and now - held.started_at > longest_tap { return }
   from = play.bottle.lane_of(held.handle.diver)
-  is_down = not play.bottle.team_of(held.handle.diver).is_at_top()
-  was_squeeze = is_down and now - held.started_at > longest_tap
-  if held.handle.is_cargo and held.dragged_to is none and not was_squeeze { play.let_go(from) }
+  if held.handle.is_cargo and held.dragged_to is none { play.let_go(from) }
   drop = ghost_of(held)?.drop else return
   if drop.is_hooking { play.hook(from, drop.building) } else { play.move(from, drop.building) }
 }
