@@ -66,6 +66,25 @@ test "a second finger can't take over a drag, and an interrupted one moves nobod
   expect drawn_at(tab, "#diver-pip") == (0, 0) and tab.count(css(".outline")) == 0
 }
 
+// A steady squeeze holds every diver on the street.
+fn all_down() -> BrowserTab {
+  tab = open_bottle()
+  tab.type(steady, "60")
+  wait(12s)
+  tab
+}
+
+test "two thumbs on sunken divers squeeze until the second has left" {
+  set_time_limit(120s)
+  tab = all_down()
+  tab.finger_down(css("#scene"), 160.0, 740.0, finger: 1)
+  tab.finger_down(css("#scene"), 400.0, 690.0, finger: 2)
+  tab.type(steady, "0")
+  tab.finger_up(finger: 1)
+  wait(2s)
+  expect text_of(tab, "#squeeze") == "60 kPa"
+}
+
 test "dragging an ornament carries its diver along, and tapping it lets it go" {
   set_time_limit(120s)
   tab = first_dive()
