@@ -85,6 +85,68 @@ test "two thumbs on sunken divers squeeze until the second has left" {
   expect text_of(tab, "#squeeze") == "60 kPa"
 }
 
+type Holder = finger_at(F64, F64) | finger_on_button | key(Text)
+
+fn Holder.press(self, tab: BrowserTab, finger: Int) {
+  match self {
+    :finger_at(x, y) => tab.finger_down(css("#scene"), x, y, finger: finger)
+    :finger_on_button => tab.finger_down("Hold to squeeze", 40.0, 20.0, finger: finger)
+    :key(name) => tab.key_down(name)
+  }
+}
+
+fn Holder.lift(self, tab: BrowserTab, finger: Int) {
+  if self is :key(name) { tab.key_up(name) } else { tab.finger_up(finger: finger) }
+}
+
+fn is_held(tab: BrowserTab) -> Bool { tab.count(css(".squeeze.held")) == 1 }
+
+test "whichever two things are holding the bottle, it's squeezed until both have let go" {
+  set_time_limit(120s)
+
+  // The fingers are on open water, on Pip, on Bruno and on the bell. They aren't paired with the
+  // button's keys, since a touch takes the focus from it.
+  holders: List<Holder> = each(
+    [
+      :finger_at(280.0, 400.0),
+      :finger_at(160.0, 740.0),
+      :finger_at(400.0, 690.0),
+      :finger_at(400.0, 765.0),
+      :finger_on_button,
+      :key("s"),
+    ],
+    [:key("space"), :key("enter"), :key("s")],
+  )
+  tab = all_down()
+  tab.focus("Hold to squeeze")
+  for first in holders {
+    for second in holders.filter(other => other != first) {
+      first.press(tab, 1)
+      second.press(tab, 2)
+      wait(600ms)
+      first.lift(tab, 1)
+      expect is_held(tab)
+      second.lift(tab, 2)
+      expect not is_held(tab)
+    }
+  }
+}
+
+test "a finger that's squeezing, wherever it is, leaves another free to drag or to tap" {
+  set_time_limit(120s)
+  tab = first_dive()
+
+  // It's on open water, on Bruno or on the bell.
+  tab.finger_down(css("#scene"), 400.0, each(400.0, 690.0, 765.0), finger: 1)
+  tab.finger_down(css("#scene"), 280.0, 305.0, finger: 2)
+  tab.finger_up(finger: 2)
+  tab.finger_down(css("#scene"), 340.0, 230.0, finger: 2)
+  tab.finger_move(css("#scene"), 460.0, 230.0, finger: 2)
+  tab.finger_up(finger: 2)
+  expect tab.texts(css(".whereabouts"))[1] == "Falling"
+  expect text_of(tab, "#verdict b, #over") == "Juno is floating. | Over the park" and is_held(tab)
+}
+
 test "dragging an ornament carries its diver along, and tapping it lets it go" {
   set_time_limit(120s)
   tab = first_dive()
