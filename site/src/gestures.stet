@@ -13,7 +13,6 @@ const longest_tap = 500.0
 // `ring` is where the team's top ring was when it was pressed. If the team was down then, the press
 // is a squeeze, and stays one even if the team comes up.
 data Press {
-  pointer: Int,
   handle: Handle,
   is_squeeze: Bool,
   ring: Point,
@@ -22,13 +21,15 @@ data Press {
   dragged_to: Point? = none,
 }
 
-var press: Press? = none
+// Each is under its pointer's id. Any number may be squeezes, but only one at a time has hold of a
+// floating team.
+var presses = Map<Int, Press>()
 
 // Only an outline follows the pointer. The team itself goes on obeying the water until it's
 // dropped.
 pub data Ghost { handle: Handle, ring: Point, drop: Drop? }
 
-pub live ghost: Ghost? = if @press is some(press) { ghost_of(press) } else { none }
+pub live ghost: Ghost? = @presses.values().filter_map(press => ghost_of(press)).first()
 
 fn ghost_of(held: Press) -> Ghost? {
   ring = held.ring + (try held.dragged_to) - held.start
@@ -49,15 +50,17 @@ pub fn begin(event: PointerEvent) {
     return
   }
 
-  if @press is some(press) and press.pointer != event.id { return }
   team = play.bottle.team_of(handle.diver)
   is_squeeze = not team.is_at_top()
-  if is_squeeze { play.grip(:pointer(event.id)) }
+  if is_squeeze {
+    play.grip(:pointer(event.id))
+  } else if @presses.any((id, press) => id != event.id and not press.is_squeeze) {
+    return
+  }
 
   pose = play.motion.of_diver(team.leader())
   play.choose(handle.diver)
-  @press = Press {
-    pointer: event.id,
+  @presses[event.id] = Press {
     handle,
     is_squeeze,
     ring: Point { x: pose.x, y: pose.y },
@@ -68,20 +71,20 @@ pub fn begin(event: PointerEvent) {
 
 pub fn follow(event: PointerEvent) {
   point = point_of(event)
-  if edit @press is some(press) and press.pointer == event.id {
+  if edit @presses.get(event.id) is some(press) {
     has_left = (point - press.start).length() > least_drag
     if has_left or press.dragged_to is not none { press.dragged_to = point }
   }
 }
 
 pub fn finish(event: PointerEvent) {
-  if @press is some(press) and press.pointer == event.id { carry_out(press, event.time_stamp) }
+  if @presses.get(event.id) is some(press) { carry_out(press, event.time_stamp) }
   cancel(event)
 }
 
 pub fn cancel(event: PointerEvent) {
   play.release(:pointer(event.id))
-  if @press?.pointer == event.id { @press = none }
+  _ = @presses.swap_remove(event.id)
 }
 
 fn carry_out(held: Press, now: F64) {

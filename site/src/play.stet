@@ -20,7 +20,7 @@ var lookout = Lookout()
 pub var chosen = Name.pip
 
 // The bottle is squeezed for as long as any finger, mouse or key is holding it.
-pub type Grip = pointer(Int) | key(Text) | button_key
+pub type Grip = pointer(Int) | key(Text) | button_key(Text)
 var grips: List<Grip> = []
 
 // The squeeze that stays on when nothing is holding the bottle.

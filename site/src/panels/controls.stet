@@ -4,6 +4,8 @@ import ../play
 import ../rules/water { degree, kilopascal }
 import ./gauge { Gauge }
 
+const button_keys: List<Text> = [" ", "Enter"]
+
 pub view Controls() {
   <section class="panel" aria-label="The bottle">
     <div class="pair">
@@ -33,9 +35,9 @@ view SqueezeButton() {
     on.pointerup={play.release(:pointer(event.id))}
     on.pointercancel={play.release(:pointer(event.id))}
     on.contextmenu.prevent={}
-    on.keydown={if event.key is " " | "Enter" { play.grip(:button_key) }}
-    on.keyup={if event.key is " " | "Enter" { play.release(:button_key) }}
-    on.blur={play.release(:button_key)}
+    on.keydown={if button_keys.has(event.key) { play.grip(:button_key(event.key)) }}
+    on.keyup={play.release(:button_key(event.key))}
+    on.blur={for key in button_keys { play.release(:button_key(key)) }}
   >
     <Icon name={icons.hand}/>
     "Hold to squeeze"
