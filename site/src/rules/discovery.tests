@@ -38,6 +38,12 @@ test "trimming counts once Bruno leaves before Pip" {
   expect seen(edit bottle, squeezed, 2s) == [:trimming]
 }
 
+test "giving Pip more air isn't making Bruno go first" {
+  var bottle = Bottle()
+  bottle.trim(:pip, 155)
+  expect not seen(edit bottle, squeezed, 10s).has(:trimming)
+}
+
 test "the hovering clock starts over when a diver touches the top" {
   var bottle = Bottle(), lookout = Lookout()
   for _ in 0..900 {
