@@ -1,3 +1,4 @@
+import ./diver { Trim }
 import ./playing { after_first_dive, left_alone, squeezed }
 import ./water { warm_water }
 
@@ -42,6 +43,19 @@ test "giving Pip more air isn't making Bruno go first" {
   var bottle = Bottle()
   bottle.trim(:pip, 155)
   expect not seen(edit bottle, squeezed, 10s).has(:trimming)
+}
+
+fn is_down(bottle: Bottle, name: Name) -> Bool { not bottle.team_of(name).is_at_top() }
+
+test "however they're trimmed, it counts just when nobody leaves before Bruno, and Pip is later" (
+  trims: List<(Name, Trim)>,
+) {
+  var bottle = Bottle()
+  for (name, trim) in trims { bottle.trim(name, trim) }
+  var watched = copy bottle
+  while not Name.all.any(name => is_down(watched, name)) { watched.advance(squeezed, 20) }
+  went_first = is_down(watched, :bruno) and not is_down(watched, :pip)
+  expect seen(edit bottle, squeezed, 7s).has(:trimming) == went_first
 }
 
 test "the hovering clock starts over when a diver touches the top" {
