@@ -1,7 +1,7 @@
 // The things that there are to find out, and how to tell when each has been seen.
 import json { Json }
 import ./bottle { Bottle }
-import ./diver { Name }
+import ./diver { Name, Trim }
 import ./team { Team }
 import ./water { Step, Water }
 
@@ -52,9 +52,13 @@ fn is_saved_by_warmth(team: Team, water: Water) -> Bool {
   team.is_adrift() and team.lift(water) > 0 and team.lift(Water {}) <= 0
 }
 
-// It doesn't count if he's only down because of what he's carrying.
+fn trim_of(bottle: Bottle, name: Name) -> Trim { bottle.team_of(name).member(name).trim }
+
+// It doesn't count if he's only down because of what he's carrying, or if anybody has less air to
+// spare. The others needn't be at the top, since one may be stuck below with an ornament.
 fn does_bruno_go_first(bottle: Bottle) -> Bool {
   (bruno, pip) = (bottle.team_of(:bruno), bottle.team_of(:pip))
-  is_leaner = bruno.member(:bruno).trim < pip.member(:pip).trim
-  is_leaner and pip.is_at_top() and bruno.cargo is none and bruno.lift(bottle.water) < 0
+  trim = trim_of(bottle, :bruno)
+  is_leanest = trim < trim_of(bottle, :pip) and Name.all.all(name => trim <= trim_of(bottle, name))
+  is_leanest and pip.is_at_top() and bruno.cargo is none and bruno.lift(bottle.water) < 0
 }

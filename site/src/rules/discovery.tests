@@ -1,4 +1,3 @@
-import ./diver { Trim }
 import ./playing { after_first_dive, left_alone, squeezed }
 import ./water { warm_water }
 
