@@ -33,6 +33,16 @@ test "a diver that's down is out of reach" {
   expect text_of(tab, "#over") == "Over the inn, out of reach"
 }
 
+test "a diver that warmth can't hold up at its depth isn't called too warm to sink" {
+  tab = open_bottle()
+  tab.type("Trim the bubble", "142")
+  tab.type(steady, "60")
+  wait(12s)
+  tab.click("Warm the water")
+  wait(6s)
+  expect text_of(tab, "#verdict b, #sinks-at") == "Pip is on the bottom. | Would float at the top"
+}
+
 test "the inn lights up once its lantern has landed there" {
   tab = first_dive()
   tab.click("Otto")
