@@ -1,6 +1,6 @@
 // The sentences that say what a team is doing, and why.
 import ./rules/bottle { Bottle }
-import ./rules/forecast { plight }
+import ./rules/forecast { plight, sinking_squeeze }
 import ./rules/team { Team }
 import ./rules/water { Water }
 
@@ -34,6 +34,14 @@ pub fn reason(team: Team, water: Water) -> Text {
     :held_down => "Stop squeezing, and the air will swell again."
     :needs_warmth => "Down here the air is too small, even with no squeeze. Warm the water."
     :overloaded => "Even warmth won’t lift this. Let it go, then add air or hook on a friend."
+  }
+}
+
+pub fn sinking_point(team: Team, water: Water) -> Text {
+  match sinking_squeeze(team, water) {
+    some(0) => "Sinks with no squeeze"
+    some(squeeze) => "Sinks at {squeeze} kPa"
+    none => "Too warm to sink"
   }
 }
 

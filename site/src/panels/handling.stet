@@ -5,7 +5,6 @@ import ../play
 import ../rules/avenue { Building }
 import ../rules/bottle { Side }
 import ../rules/diver { Name, least_trim, most_trim }
-import ../rules/forecast { sinking_squeeze }
 import ../words
 
 pub view Handling(name: Name) {
@@ -44,13 +43,7 @@ view Trimmer(name: Name) {
 
   <div class="trimmer">
     <label for="trim">"Trim the bubble"</label>
-    <span id="sinks-at">
-      match sinking_squeeze(@team, play.bottle.water) {
-        some(0) => "Sinks with no squeeze"
-        some(squeeze) => "Sinks at {squeeze} kPa"
-        none => "Too warm to sink"
-      }
-    </span>
+    <span id="sinks-at">{words.sinking_point(@team, play.bottle.water)}</span>
     <input
       id="trim"
       type="range"
