@@ -37,11 +37,13 @@ pub fn reason(team: Team, water: Water) -> Text {
   }
 }
 
+// The squeeze is the one that would send a team down from the top. Lower down, less may do.
 pub fn sinking_point(team: Team, water: Water) -> Text {
   match sinking_squeeze(team, water) {
     some(0) => "Sinks with no squeeze"
     some(squeeze) => "Sinks at {squeeze} kPa"
-    none => "Too warm to sink"
+    none if team.is_at_top() => "Too warm to sink"
+    none => "Would float at the top"
   }
 }
 

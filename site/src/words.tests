@@ -1,5 +1,6 @@
 import ./rules/diver { Diver, Name }
 import ./rules/playing { after_first_dive, hold, left_alone, squeezed }
+import ./rules/water { Temperature }
 
 fn verdict(team: Team, water: Water) -> Text { "{headline(team, water)} {reason(team, water)}" }
 
@@ -30,23 +31,28 @@ test "a diver who's stuck is told to warm the water, whether or not it's being s
     == "Bruno is stuck. Down here the air is too small, even with no squeeze. Warm the water."
 }
 
+fn expect_true_sinking_point(team: Team, temperature: Temperature) {
+  said = sinking_point(team, Water { temperature })
+  if said.words().list().filter_map(word => word.to_int()).first() is some(kilopascals) {
+    expect team.lift(Water { squeeze: kilopascals * 1000, temperature }) < 0
+  }
+
+  if said == "Sinks with no squeeze" { expect team.lift(Water { temperature }) < 0 }
+  if said == "Too warm to sink" {
+    expect team.lift(Water { squeeze: 60_000, temperature }) >= 0
+  }
+}
+
 test "whatever the card says about sinking is true of the diver at its present depth" {
   var team = Team(Diver { name: each(Name.pip, Name.bruno), trim: each(102..=155) })
   temperature = each(20_000, 45_000, 60_000)
   while not team.is_on_bottom() {
-    said = sinking_point(team, Water { temperature })
-    named = said.words().list().filter_map(word => word.to_int()).first()
-    if named is some(kilopascals) {
-      expect team.lift(Water { squeeze: kilopascals * 1000, temperature }) < 0
-    }
-
-    if said == "Sinks with no squeeze" { expect team.lift(Water { temperature }) < 0 }
-    if said == "Too warm to sink" {
-      expect team.lift(Water { squeeze: 60_000, temperature }) >= 0
-    }
-
+    expect_true_sinking_point(team, temperature)
     for _ in 0..10 { team.drift(squeezed, 20) }
   }
+
+  team.pick_up(:postbox)
+  expect_true_sinking_point(team, temperature)
 }
 
 test "in a chain that's anchored, it's the lowest diver who has to let go" {
