@@ -187,6 +187,16 @@ test "the page fits a phone, a tablet and a laptop, with the bottle and its butt
   }
 }
 
+test "on a phone, the first discoveries don't cover the button that warms the water" {
+  set_time_limit(120s)
+  tab = open_bottle()
+  tab.resize(390, 750)
+  tab.key_down("s")
+  wait(7s)
+  button = tab.bounding_box(role(:button, "Warm the water"))
+  expect not tab.bounding_boxes(css(".toast")).any(toast => toast.overlaps(button))
+}
+
 test "nothing that's pressed at random breaks the page" {
   set_time_limit(120s)
   open_bottle().run_random_steps(60)
