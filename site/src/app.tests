@@ -197,6 +197,24 @@ test "on a phone, the first discoveries don't cover the button that warms the wa
   expect not tab.bounding_boxes(css(".toast")).any(toast => toast.overlaps(button))
 }
 
+test "on any screen, three notices at once leave the bottle and every control in view" {
+  set_time_limit(120s)
+  (width, height) = each((320, 640), (390, 750), (844, 390), (820, 1100), (1100, 600), (1366, 680))
+  tab = open_bottle()
+
+  // With Bruno trimmed right down, one long squeeze makes three discoveries.
+  tab.click(role(:tab, "Bruno"))
+  tab.type("Trim the bubble", "110")
+  tab.resize(width, height)
+  tab.key_down("s")
+  expect becomes_true(10s, () => tab.count(css(".toast")) == 3)
+  expect tab.is_visible("Discovered: Sink a diver")
+  needed = tab.bounding_boxes(css(".glass, .panel :is(button, input), .toolbar button"))
+  for toast in tab.bounding_boxes(css(".toast")) {
+    expect not needed.any(box => box.overlaps(toast))
+  }
+}
+
 test "nothing that's pressed at random breaks the page" {
   set_time_limit(120s)
   open_bottle().run_random_steps(60)
