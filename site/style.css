@@ -41,6 +41,13 @@ body { background: var(--night); color: var(--cream) }
 
 .toasts { --toasts-inset: auto auto 1rem 1rem }
 
+/* A small screen has only its title to spare, which is room for the newest notice. */
+@media (max-width: 1099px) {
+  .toasts { --toasts-inset: 2px 1rem auto auto }
+  .toast { margin-top: 0 }
+  .toast ~ .toast { display: none }
+}
+
 /* The look's grays are replaced by the blues of the night. */
 .dark { --background: #0b1526; --card: #13233a; --popover: #13233a; --muted: #16283f; --secondary: #1c3050; --accent: #233a5c; --border: #273d5a }
 

@@ -202,6 +202,9 @@ test "on any screen, three notices at once leave the bottle and every control in
   (width, height) = each((320, 640), (390, 750), (844, 390), (820, 1100), (1100, 600), (1366, 680))
   tab = open_bottle()
 
+  // Otherwise a notice would be measured while it's still sliding in.
+  tab.set_reduced_motion(true)
+
   // With Bruno trimmed right down, one long squeeze makes three discoveries.
   tab.click(role(:tab, "Bruno"))
   tab.type("Trim the bubble", "110")
