@@ -1,6 +1,7 @@
 import widgets/dialog
 import widgets/toasts
 import widgets/tooltips
+import ./chimes { Speaker, WebAudio }
 import ./keys
 import ./logbook
 import ./panels/controls { Controls }
@@ -10,6 +11,8 @@ import ./panels/salvage { Salvage }
 import ./panels/toolbar { Toolbar }
 import ./picture/scene { Scene }
 import ./play
+
+with Speaker = WebAudio {}
 
 // Neither the bottle nor the discoveries are thrown away without asking.
 claim before play.start_with(_) { dialog.confirm returned true }
