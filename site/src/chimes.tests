@@ -1,5 +1,5 @@
-import test_tabs { wait }
-import ./browsing { open_bottle, steady }
+import test_tabs { BrowserTab, wait }
+import ./browsing { first_dive, open_bottle, steady, text_of }
 
 with test_tabs, Speaker = Silence {}
 
@@ -26,4 +26,26 @@ test "a diver is heard leaving, but only while the chimes are on" {
   tab.type(steady, "60")
   wait(9s)
   expect heard() == [784, 1047, 392]
+}
+
+const home_chord: List<Int> = [523, 659, 784, 1047]
+
+fn chords_heard() -> Int {
+  Speaker.play.calls.count(call => call.args.notes.ends_with(home_chord))
+}
+
+// Otto is over the inn with its lantern, and has just begun to be squeezed.
+fn carrying_the_lantern_down() -> BrowserTab {
+  tab = first_dive()
+  for control in ["Chimes", "Otto", "Move left", "Move left"] { tab.click(control) }
+  tab.type(steady, "60")
+  tab
+}
+
+test "an ornament that's set down on its own doorstep is greeted with the chord" {
+  tab = carrying_the_lantern_down()
+  wait(8s)
+  tab.click("Let go of the lantern")
+  wait(1s)
+  expect text_of(tab, ".building.lit") == "inn" and chords_heard() == 1
 }
