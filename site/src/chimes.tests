@@ -49,3 +49,18 @@ test "an ornament that's set down on its own doorstep is greeted with the chord"
   wait(1s)
   expect text_of(tab, ".building.lit") == "inn" and chords_heard() == 1
 }
+
+test "a homecoming plays one chord, from whatever height it's let go, and a flood plays nothing" {
+  set_time_limit(120s)
+  tab = carrying_the_lantern_down()
+  wait(each(0s, 3s, 4s, 5s, 8s))
+  tab.press("x")
+  wait(9s)
+  expect text_of(tab, ".building.lit") == "inn" and chords_heard() == 1
+
+  so_far = heard()
+  tab.click("Flood it again")
+  tab.click("Flood it")
+  wait(1s)
+  expect heard() == so_far
+}
