@@ -16,6 +16,9 @@ pub var bottle = Bottle()
 pub var motion = Motion(Bottle())
 var lookout = Lookout()
 
+// The bottle as the chimes last heard it. Handling changes it between frames, as time does in them.
+var heard = Bottle()
+
 // The diver who's being looked at.
 pub var chosen = Name.pip
 
@@ -57,6 +60,7 @@ pub fn nudge(name: Name, side: Side) {
 
 pub fn start_with(take fresh: Bottle) {
   @motion = Motion(fresh)
+  @heard = fresh
   @bottle = fresh
   @lookout = Lookout()
   @steady_squeeze = 0
@@ -75,9 +79,9 @@ task run {
   var last_frame = await next_frame_ms()
   loop {
     now = await next_frame_ms()
-    before = @bottle
     pass_time(min(now - last_frame, longest_gap))
-    chimes.ring(notes_between(before, @bottle))
+    chimes.ring(notes_between(@heard, @bottle))
+    @heard = @bottle
     record_discoveries()
     last_frame = now
   }
