@@ -1,5 +1,5 @@
-import test_tabs { wait }
-import ./browsing { first_dive, text_of }
+import test_tabs { BrowserTab, css, role, wait }
+import ./browsing { first_dive, open_bottle, squeeze_for, text_of }
 
 with test_tabs
 
@@ -9,4 +9,51 @@ test "a building that has been lit is still lit after a reload" {
   wait(3s)
   tab.reload()
   expect text_of(tab, ".building.lit, #home-count") == "inn | 1 of 5 home"
+}
+
+// Where each ornament and diver is, who's hooked to whom, and how each is trimmed.
+fn all_that_was_made(tab: BrowserTab) -> List<Text> {
+  var facts = tab.texts(css(".whereabouts"))
+  for name in Name.all {
+    tab.click(role(:tab, name.label))
+    facts += [text_of(tab, "#depth, #verdict b, #over"), tab.value("Trim the bubble")]
+  }
+
+  facts
+}
+
+type Deed = dive | trim | move | hook | unhook | let_go | flood
+
+fn Deed.carry_out(self, tab: BrowserTab) {
+  tab.click(role(:tab, "Otto"))
+  match self {
+    :dive => squeeze_for(tab, 15s)
+    :trim => tab.type("Trim the bubble", "150")
+    :move => tab.click("Move right")
+    :hook => browsing.hook(tab, "Otto", "Pip")
+    :unhook => tab.click("Unhook Otto")
+    :let_go => tab.click("Let go of the lantern")
+    :flood => {
+      tab.click("Flood it again")
+      tab.click("Flood it")
+    }
+  }
+}
+
+test "whatever has been done to the bottle is still there after a reload, and on the next visit" {
+  set_time_limit(120s)
+  var tab = open_bottle()
+  for deed in Deed.all {
+    before = all_that_was_made(tab)
+    deed.carry_out(tab)
+    wait(if deed == :dive { 15s } else { 3s })
+    made = all_that_was_made(tab)
+    expect made != before
+
+    tab.reload()
+    expect all_that_was_made(tab) == made
+    tab.close()
+    tab = open_bottle()
+    expect all_that_was_made(tab) == made
+  }
 }
