@@ -66,7 +66,8 @@ Panics aren't ruled out in the views, the bobbing or the watch for discoveries. 
 - Each team keeps to the lane over one building. Floating teams change places, and a lane whose team is down is taken.
 - An empty hook catches an ornament on its way down. It passes by one that's home.
 - An ornament that's dropped over another falls to the nearest clear place.
-- The browser remembers the discoveries. A reload starts a fresh bottle, and "Flood it again" shuffles the ornaments.
+- The browser remembers the bottle and the discoveries. A reload turns off the steady squeeze and the warmer, and "Flood it again" shuffles the ornaments.
+- Tabs share the discoveries, but each plays with its own bottle. The one that changed last is the one that's remembered.
 
 ## The code
 

@@ -1,4 +1,5 @@
 // The bottle on the page, what's being done to it, and the loop that keeps it moving.
+import storage
 import ./chimes
 import ./logbook
 import ./picture/motion { Motion }
@@ -12,12 +13,15 @@ import ./rules/water { Squeeze, Water, coolest, hardest_squeeze, longest_step, w
 // A hidden tab gets no frames, so a gap longer than this many milliseconds is cut short.
 const longest_gap = 250
 
-pub var bottle = Bottle()
-pub var motion = Motion(Bottle())
+// A tab reads this as it opens, and then plays with its own bottle.
+live saved = storage.slot("bottle", Bottle())
+
+pub var bottle = @saved.value
+pub var motion = Motion(@bottle)
 var lookout = Lookout()
 
 // The bottle as the chimes last heard it. Handling changes it between frames, as time does in them.
-var heard = Bottle()
+var heard = @bottle
 
 // The diver who's being looked at.
 pub var chosen = Name.pip
@@ -73,6 +77,12 @@ task release_on_leaving {
     await Window.wait_for(["blur"])
     @grips.clear()
   }
+}
+
+task save {
+  restart on @bottle
+
+  @saved.set(@bottle)
 }
 
 task run {

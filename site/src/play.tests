@@ -1,4 +1,4 @@
-import test_tabs { BrowserTab, css, role, wait }
+import test_tabs { BrowserTab, css, open_tab, role, wait }
 import ./browsing { first_dive, open_bottle, squeeze_for, text_of }
 
 with test_tabs
@@ -56,4 +56,44 @@ test "whatever has been done to the bottle is still there after a reload, and on
     tab = open_bottle()
     expect all_that_was_made(tab) == made
   }
+}
+
+test "a saved bottle that breaks a rule is set aside for a fresh one" {
+  tab = open_bottle()
+  tab.click("Move right")
+  text = tab.stored(:local, "bottle") else panic("nothing was saved")
+  (sound, damaged) = each(
+    (`"cat"`, `"bell"`),
+    (`"otto"`, `"juno"`),
+    (`"trim":112`, `"trim":999`),
+    (`"depth":0`, `"depth":990000`),
+    (`"lanes":[`, `"lanes":[{},`),
+    (`"lanes":[`, `"lanes":`),
+  )
+  expect text.contains(sound)
+  tab.store(:local, "bottle", text.replace(sound, damaged))
+  tab.reload()
+  wait(1s)
+  expect all_that_was_made(tab) == all_that_was_made(open_tab("/", browser: "another"))
+}
+
+test "a tab that's left alone doesn't save over the one that's being played with" {
+  (idle, busy) = (open_bottle(), open_bottle())
+  busy.click("Move right")
+  wait(5s)
+  expect text_of(idle, "#over") == "Over the inn"
+  busy.reload()
+  expect text_of(busy, "#over") == "Over the post office"
+}
+
+test "if the bottle can't be saved, the page says so once and plays on" {
+  notice = "Your changes couldn't be saved on this device."
+  tab = open_bottle()
+  tab.set_storage_full(true)
+  tab.key_down("s")
+  wait(1s)
+  expect tab.has_text(css("body"), notice)
+  tab.click("Dismiss")
+  wait(2s)
+  expect not tab.has_text(css("body"), notice) and text_of(tab, "#verdict b") == "Pip is sinking."
 }

@@ -1,4 +1,5 @@
 // The drowned street, and the ornaments that the flood has moved.
+import json { Json }
 
 // The buildings are listed from left to right.
 pub table Building | label: Str {
@@ -18,6 +19,8 @@ pub table Ornament | label: Str | load: Int | home: Building {
   bell             | "bell"     | 950       | :belfry
   horse            | "horse"    | 1800      | :town_hall
 }
+
+pub Ornament is Json
 
 pub fn Building.ornament(self) -> Ornament? {
   Ornament.all.first_where(ornament => ornament.home == self)

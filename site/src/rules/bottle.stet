@@ -1,6 +1,7 @@
 // The whole bottle, and all that can be done to it.
 must not panic
 
+import json { Json }
 import random
 import ./avenue { Building, Ornament }
 import ./diver { Diver, Name, Trim }
@@ -15,9 +16,9 @@ pub const lane_count = Building.all.size
 pub type Bottle { pub readonly water: Water = Water {}, lanes: List<Lane> }
   claim @lanes.size == lane_count
   // Each ornament is in just one place, which is on a hook or else loose, falling or landed.
-  claim every ornament: Ornament { @lanes.sum(lane => lane.copies_of(ornament)) == 1 }
+  claim every ornament in Ornament.all { @lanes.sum(lane => lane.copies_of(ornament)) == 1 }
   // No diver is ever lost or doubled.
-  claim every name: Name { @lanes.sum(lane => lane.divers_named(name)) == 1 }
+  claim every name in Name.all { @lanes.sum(lane => lane.divers_named(name)) == 1 }
   // The claims on every method also bind any that's added later.
   // Only time changes the water, and it does so for all the divers at once.
   claim every method except [advance] { @water == old @water }
@@ -33,6 +34,10 @@ pub type Bottle { pub readonly water: Water = Water {}, lanes: List<Lane> }
       if old @is_home(ornament) { @is_home(ornament) }
     }
   }
+
+// A saved bottle is only read if it keeps the first three claims. A reader can't run an `every`
+// over a whole type, so they go over lists.
+pub Bottle is Json
 
 // Fingers only reach the top of the bottle, so nothing but buoyancy can fetch a team that's down.
 spec fn leaves_sunken_teams_alone(before: Bottle, after: Bottle) -> Bool {
@@ -120,8 +125,10 @@ pub fn Bottle.lane_of(self, name: Name) -> Building {
     (building == result) == (@lanes[Int(building)].divers_named(name) > 0)
   }
 
+  prove @lanes.sum(lane => lane.divers_named(name)) == 1
   spec at = @lanes.find_where(lane => lane.divers_named(name) > 0) else 0
   prove @lanes[at].divers_named(name) > 0
+  prove every i in 0..lane_count { i == at or @lanes[i].divers_named(name) == 0 }
   Building.all.first_where(building => @team_over(building) is some(team) and team.has(name))
     else panic("every diver is in a lane")
 }
@@ -157,6 +164,7 @@ pub fn Bottle.place_of(self, ornament: Ornament) -> Place {
 
   claim describes(result, ornament, @lanes[Int(result.building)])
 
+  prove @lanes.sum(lane => lane.copies_of(ornament)) == 1
   for i, building in Building.all {
     invariant every passed in 0..i { @lanes[passed].copies_of(ornament) == 0 }
 

@@ -207,3 +207,8 @@ test "after any play at all, every diver can be brought home, and the avenue fin
   finish(edit bottle)
   expect bottle.is_restored()
 }
+
+test "after any play at all, a saved bottle reads back as it was" (seed: u8, moves: List<Move>) {
+  bottle = after_playing(seed, moves)
+  expect json.try_decode<Bottle>(json.encode(bottle)) == bottle
+}

@@ -1,4 +1,5 @@
 // A diver is a piece of glass around a bubble.
+import json { Json }
 import ./water { Air, Depth, Water, hardest_squeeze, warm_water }
 
 // Glass is two and a half times as dense as water.
@@ -10,12 +11,15 @@ pub table Name | label: Str | weight: Int | glass_volume: Int {
   bruno        | "Bruno"    | 3500        | 1400
 }
 
+pub Name is Json
+
 // How much air a diver has, as a percentage of what would only just hold it up at the top.
 pub const least_trim = 102
 pub const most_trim = 155
 pub type Trim = Int where least_trim <= it <= most_trim
 
 pub data Diver { key name: Name, trim: Trim }
+pub Diver is Json
 
 pub fn Diver.air(self) -> Air { (@name.weight - @name.glass_volume) * @trim / 100 }
 

@@ -1,4 +1,5 @@
 // A lane is the column of water over one building. It has room for one team and one loose ornament.
+import json { Json }
 import ./avenue { Building, Ornament }
 import ./diver { Name }
 import ./team { Team, moved_by_buoyancy, ring_depth, slowest }
@@ -9,10 +10,12 @@ const falling_speed = 340
 
 // An ornament that's on no hook.
 pub data Loose { ornament: Ornament, depth: Depth = ring_depth } where depth <= ring_depth
+pub Loose is Json
 
 pub fn Loose.has_landed(self) -> Bool { @depth == ring_depth }
 
 pub data Lane { team: Team? = none, loose: Loose? = none }
+pub Lane is Json
 
 pub spec fn Lane.copies_of(self, ornament: Ornament) -> Int {
   (if @team?.cargo == ornament { 1 } else { 0 })

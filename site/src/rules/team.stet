@@ -1,4 +1,5 @@
 // A team is one diver, or several that are hooked one below another. It moves as one body.
+import json { Json }
 import ./avenue { Ornament }
 import ./diver { Diver, Name, Trim, warmth_lifts_any_diver }
 import ./water {
@@ -31,6 +32,8 @@ pub type Team {
 }
   claim 1 <= @divers.size <= most_divers
   claim @depth <= deepest(@divers.size, @cargo)
+
+pub Team is Json
 
 pub fn Team.new(diver: Diver) -> Team { Team { divers: [diver] } }
 

@@ -3,6 +3,7 @@
 // The rules use whole numbers, so that their claims are exact. Depths are in micrometers, pressures
 // in pascals, temperatures in thousandths of a degree, weights in milligrams and volumes in
 // microliters. A microliter of water weighs a milligram, so the last two can be compared directly.
+import json { Json }
 
 pub const centimeter = 10_000
 pub const kilopascal = 1000
@@ -35,6 +36,7 @@ pub const longest_step = 20
 pub type Step = Int where 1 <= it <= longest_step
 
 pub data Water { squeeze: Squeeze = 0, temperature: Temperature = coolest }
+pub Water is Json
 
 // As warm as it gets, with nobody squeezing.
 pub const warm_water = Water { temperature: warmest }
