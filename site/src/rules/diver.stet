@@ -1,6 +1,9 @@
 // A diver is a piece of glass around a bubble.
 import json { Json }
-import ./water { Air, Depth, Water, hardest_squeeze, warm_water }
+import ./water {
+  Air, Depth, Water, hardest_squeeze, warm_water, bubbles_shrink_in_proportion,
+  more_air_takes_more_room,
+}
 
 // Glass is two and a half times as dense as water.
 pub table Name | label: Str | weight: Int | glass_volume: Int {
@@ -26,6 +29,28 @@ pub fn Diver.air(self) -> Air { (@name.weight - @name.glass_volume) * @trim / 10
 // The water that its glass and its bubble push aside.
 pub fn Diver.displaced(self, water: Water, depth: Depth) -> Int {
   @name.glass_volume + water.bubble(@air(), depth)
+}
+
+// One squeeze reaches every diver equally, so in the same water and at the same depth, all that
+// tells two divers apart is their trim. Neither a name nor a size makes one sink sooner.
+pub proof fn the_leaner_diver_sinks_first(lean: Diver, other: Diver, water: Water, depth: Depth) {
+  require lean.trim <= other.trim
+  claim if other.displaced(water, depth) < other.name.weight {
+    lean.displaced(water, depth) < lean.name.weight
+  }
+
+  only_the_trim_matters(lean, water, depth)
+  only_the_trim_matters(other, water, depth)
+  more_air_takes_more_room(water, lean.trim, other.trim, depth)
+}
+
+proof fn only_the_trim_matters(diver: Diver, water: Water, depth: Depth) {
+  claim (diver.displaced(water, depth) < diver.name.weight)
+    == (water.bubble(diver.trim, depth) < 100)
+
+  spec size = (diver.name.weight - diver.name.glass_volume) / 100
+  prove diver.air() == diver.trim * size by { cases diver.name }
+  bubbles_shrink_in_proportion(water, diver.trim, size, depth)
 }
 
 pub proof fn warmth_lifts_any_diver(diver: Diver, depth: Depth) {

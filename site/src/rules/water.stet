@@ -109,6 +109,25 @@ pub proof fn warmth_never_shrinks_a_bubble(
   claim Water { ..water, temperature: warmer }.bubble(air, depth) >= water.bubble(air, depth)
 }
 
+pub proof fn more_air_takes_more_room(water: Water, air: Air, more: Air, depth: Depth) {
+  require more >= air
+  claim water.bubble(more, depth) >= water.bubble(air, depth)
+}
+
+pub proof fn bubbles_shrink_in_proportion(water: Water, air: Air, times: Int, depth: Depth) {
+  require 1 <= times <= 100 and air * times <= 10_000
+  claim (water.bubble(air * times, depth) < 100 * times) == (water.bubble(air, depth) < 100)
+
+  spec pressure = water.pressure_at(depth)
+  spec warmth = air * atmosphere * (freezing_point + water.temperature)
+  spec needed = 100 * pressure * (freezing_point + coolest)
+  prove (water.bubble(air, depth) < 100) == (water.warmed(air) < 100 * pressure)
+  prove (water.warmed(air) < 100 * pressure) == (warmth < needed)
+  prove (water.bubble(air * times, depth) < 100 * times)
+    == (water.warmed(air * times) < 100 * times * pressure)
+  prove (water.warmed(air * times) < 100 * times * pressure) == (warmth * times < needed * times)
+}
+
 pub proof fn full_warmth_makes_up_for_any_depth(air: Air, depth: Depth) {
   claim warm_water.bubble(air, depth) >= air
 }
