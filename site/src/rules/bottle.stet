@@ -5,7 +5,9 @@ import json { Json }
 import random
 import ./avenue { Building, Ornament }
 import ./diver { Diver, Name, Trim }
-import ./lane { Lane, Loose, falls_or_is_caught, follows_buoyancy, makes_headway }
+import ./lane {
+  Lane, Loose, catches_what_it_reaches, falls_or_is_caught, follows_buoyancy, makes_headway,
+}
 import ./team { Team, is_trimmed, most_divers, ring_depth }
 import ./water { Step, Water }
 
@@ -106,6 +108,9 @@ pub fn Bottle.advance(edit self, wanted: Water, step: Step) {
   claim every i in 0..lane_count { follows_buoyancy(old @lanes[i], @lanes[i], @water) }
   claim every i in 0..lane_count { makes_headway(old @lanes[i], @lanes[i], @water, step) }
   claim every i in 0..lane_count { falls_or_is_caught(old @lanes[i], @lanes[i]) }
+  claim every i in 0..lane_count {
+    catches_what_it_reaches(old @lanes[i], @lanes[i], Building.all[i])
+  }
 
   @water = @water.toward(wanted, step)
   for i in 0..lane_count { @lanes[i].advance(Building.all[i], @water, step) }

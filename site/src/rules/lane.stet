@@ -63,21 +63,26 @@ pub spec fn falls_or_is_caught(before: Lane, after: Lane) -> Bool {
   }
 }
 
+// An empty hook that comes down to a stray ornament's ring doesn't miss it.
+pub spec fn catches_what_it_reaches(before: Lane, after: Lane, building: Building) -> Bool {
+  if before.team is some(earlier)
+      and earlier.cargo is none
+      and earlier.hook_depth() < ring_depth
+      and before.loose is some(lying)
+      and lying.depth == ring_depth
+      and lying.ornament.home != building {
+    after.team is some(later)
+      and (later.cargo == lying.ornament) == (later.hook_depth() >= ring_depth)
+  } else {
+    true
+  }
+}
+
 pub fn Lane.advance(edit self, building: Building, water: Water, step: Step) {
   claim follows_buoyancy(old self, self, water)
   claim makes_headway(old self, self, water, step)
   claim falls_or_is_caught(old self, self)
-
-  // An empty hook that comes down to a stray ornament's ring doesn't miss it.
-  claim if old @team is some(before)
-      and before.cargo is none
-      and before.hook_depth() < ring_depth
-      and old @loose is some(lying)
-      and lying.depth == ring_depth
-      and lying.ornament.home != building {
-    @team is some(after) and (after.cargo == lying.ornament) == (after.hook_depth() >= ring_depth)
-  }
-
+  claim catches_what_it_reaches(old self, self, building)
   claim every ornament: Ornament { @copies_of(ornament) == old @copies_of(ornament) }
   claim every name: Name { @divers_named(name) == old @divers_named(name) }
 
