@@ -14,9 +14,11 @@ import ./play
 
 with Speaker = WebAudio {}
 
-// Neither the bottle nor the discoveries are thrown away without asking.
+// Neither the bottle nor the discoveries are thrown away without asking. A yes to a flood isn't a
+// yes to forgetting, and nothing else writes to what's saved.
 claim before play.start_with(_) { dialog.confirm returned true }
-claim before logbook.forget() { dialog.confirm returned true }
+claim before logbook.forget() { dialog.confirm(is_destructive: true) returned true }
+claim never uses Storage.set except [logbook.record, logbook.forget, play.save]
 
 view Page() {
   <main class="dark" on.keydown={keys.press(event)} on.keyup={keys.release(event)}>
