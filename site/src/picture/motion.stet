@@ -1,4 +1,6 @@
 // The bobbing, gliding and twirling. It trails after the bottle's true state, and never affects it.
+must not panic
+
 import math { tau }
 import ../rules/avenue { Building, Ornament }
 import ../rules/bottle { Bottle }
@@ -19,6 +21,7 @@ pub data Pose { x: F64, y: F64, speed: F64 = 0.0, spin: F64 = 0.0 }
 data Target { x: F64, y: F64, lowest_y: F64, is_under_way: Bool = false }
 
 pub type Motion { divers: List<Pose>, ornaments: List<Pose>, seconds: F64 = 0.0 }
+  claim @divers.size == Name.all.size and @ornaments.size == Ornament.all.size
 
 pub fn Motion.new(bottle: Bottle) -> Motion {
   Motion {
@@ -66,6 +69,8 @@ fn elbow_room(bottle: Bottle, building: Building) -> F64 {
 }
 
 fn target_in(bottle: Bottle, team: Team, position: Int, seconds: F64) -> Target {
+  require 0 <= position <= team.divers.size
+
   building = bottle.lane_of(team.leader())
   depth = team.depth_of(position)
   ripple = if team.is_at_top() { (seconds * 2.2 + F64(Int(building))).sin() } else { 0.0 }

@@ -22,6 +22,7 @@ pub const hover_seconds = 15
 
 // For each diver, the milliseconds since it last touched the top or the bottom.
 pub type Lookout { adrift: List<Int> }
+  claim @adrift.size == Name.all.size
 
 pub fn Lookout.new() -> Lookout { Lookout { adrift: List.filled(Name.all.size, 0) } }
 
@@ -34,6 +35,8 @@ pub fn Lookout.watch(edit self, bottle: Bottle, step: Step) {
 pub fn Lookout.seconds_adrift(self) -> Int { (@adrift.max() else 0) / 1000 }
 
 pub fn Lookout.sees(self, discovery: Discovery, bottle: Bottle) -> Bool {
+  claim never panics
+
   teams = bottle.teams()
   match discovery {
     :sinking => teams.any(team => team.is_on_bottom())
