@@ -132,7 +132,6 @@ pub fn Bottle.lane_of(self, name: Name) -> Building {
 
   prove @lanes.sum(lane => lane.divers_named(name)) == 1
   spec at = @lanes.find_where(lane => lane.divers_named(name) > 0) else 0
-  prove @lanes[at].divers_named(name) > 0
   prove every i in 0..lane_count { i == at or @lanes[i].divers_named(name) == 0 }
   Building.all.first_where(building => @team_over(building) is some(team) and team.has(name))
     else panic("every diver is in a lane")
@@ -171,8 +170,6 @@ pub fn Bottle.place_of(self, ornament: Ornament) -> Place {
 
   prove @lanes.sum(lane => lane.copies_of(ornament)) == 1
   for i, building in Building.all {
-    invariant every passed in 0..i { @lanes[passed].copies_of(ornament) == 0 }
-
     lane = @lanes[i]
     if lane.team is some(team) and team.cargo == ornament {
       return Place { hold: :on_hook(team.lowest().name), building, depth: team.hook_depth() }

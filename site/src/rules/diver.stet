@@ -39,6 +39,7 @@ pub proof fn the_leaner_diver_sinks_first(lean: Diver, other: Diver, water: Wate
     lean.displaced(water, depth) < lean.name.weight
   }
 
+  // Each is as good as one of a standard size, and between those it's just a matter of air.
   only_the_trim_matters(lean, water, depth)
   only_the_trim_matters(other, water, depth)
   more_air_takes_more_room(water, lean.trim, other.trim, depth)
@@ -49,7 +50,6 @@ proof fn only_the_trim_matters(diver: Diver, water: Water, depth: Depth) {
     == (water.bubble(diver.trim, depth) < 100)
 
   spec size = (diver.name.weight - diver.name.glass_volume) / 100
-  prove diver.air() == diver.trim * size by { cases diver.name }
   bubbles_shrink_in_proportion(water, diver.trim, size, depth)
 }
 

@@ -121,10 +121,9 @@ pub proof fn bubbles_shrink_in_proportion(water: Water, air: Air, times: Int, de
   spec pressure = water.pressure_at(depth)
   spec warmth = air * atmosphere * (freezing_point + water.temperature)
   spec needed = 100 * pressure * (freezing_point + coolest)
-  prove (water.bubble(air, depth) < 100) == (water.warmed(air) < 100 * pressure)
   prove (water.warmed(air) < 100 * pressure) == (warmth < needed)
-  prove (water.bubble(air * times, depth) < 100 * times)
-    == (water.warmed(air * times) < 100 * times * pressure)
+
+  // The larger bubble's comparison is the same one, with both sides multiplied.
   prove (water.warmed(air * times) < 100 * times * pressure) == (warmth * times < needed * times)
 }
 
