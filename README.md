@@ -8,13 +8,18 @@ It's written in Stet, whose pages are experimental. It has only been tried in Ch
     stet test
     stet prove
 
+## Questions for the owner
+
+1. **May an ornament jump sideways?** One that's let go over another goes straight to the nearest clear lane, however far off that is. So with three others dropped in the right places, the horse can slide from the park to its home without being lifted. The alternatives are to let ornaments share a doorstep, or to refuse to let go there, which would need another way to free an anchored diver.
+2. **Should "Start from the beginning" reach other open tabs?** It doesn't, and a tab that still has a played bottle discovers again whatever that shows. The alternative is to reset every tab's bottle, though only one of them asked.
+
 ## How to play
 
 | To | Do this | Key |
 |-|-|-|
 | Squeeze | Press and hold the bottle or the button, or slide for a steady squeeze | S |
 | Warm the water | Press its button, and again to let it cool | W |
-| See why a diver floats | Tap it or its name, and watch the scales | E |
+| See why a diver floats | Tap it, or its name on the card, and watch the scales | E |
 | Trim its bubble | Use the slider on its card | |
 | Move it along | Drag it sideways, or use the arrows | A, D |
 | Hook divers together | Drag one under another, or use "Hook under…" | |
@@ -34,7 +39,7 @@ It's written in Stet, whose pages are experimental. It has only been tried in Ch
 The claims are in site/src/rules, apart from the last rule's, which are in app.stet and play.stet. *Handling* means trimming, moving, hooking, unhooking and letting go. What it has to leave alone is claimed on the type `Bottle`, so that also binds any method that's added later.
 
 1. **Whether a diver rises depends only on its load and the water it displaces at its present depth.** In each step of time it rises just when it displaces more than its load, and sinks just when it displaces less, unless the surface or the street is in the way. Letting go changes nobody's depth, and all other handling leaves alone every team that's down.
-2. **One squeeze reaches every diver equally.** Every diver moves by the same water, and a squeeze adds the same pressure at every depth. Handling never changes the water. Each step of time takes the squeeze and the warmth toward what's asked for, and never past it.
+2. **One squeeze reaches every diver equally.** Every diver moves by the same water, and a squeeze adds the same pressure at every depth. In the same water and at the same depth, no diver is too heavy before one that has a lower trim, whatever their sizes. Handling never changes the water. Each step of time takes the squeeze and the warmth toward what's asked for, and never past it.
 3. **Each ornament is on the bottom, falling or on exactly one hook,** whatever is done to the bottle, and that's the place that the page is given for it. No diver is lost or doubled either, and the page is given its true lane.
 4. **A loose ornament never rises, and one that's home stays home.** It falls until it lands, and only a hook that has come down to it can take it away. Handling never moves it.
 5. **A bubble behaves.** Squeezing or depth never swells it, and warmth never shrinks it. In cool water, a full squeeze leaves any one diver displacing less than it weighs.
@@ -42,10 +47,10 @@ The claims are in site/src/rules, apart from the last rule's, which are in app.s
 7. **A team does what it's judged to be doing,** whether that's floating, rising, hovering, sinking or staying on the bottom. That includes one that displaces exactly its load.
 8. **The advice is sound.** A team that's judged to be held down would have lift all the way up if the squeeze ended. One that needs warmth wouldn't rise even with no squeeze, but would have lift all the way up with no squeeze and full warmth. One that's overloaded can't rise in any water, and has something to let go of. With no squeeze, a team can't rise from its "too deep" line or below, and has lift anywhere that's a centimeter or more above it.
 9. **Handling does what was asked** whenever it's allowed, and changes no other team. A dropped ornament starts at its hook's depth, and stays in that lane if it's clear. An empty hook that comes down to a stray ornament catches it.
-10. **Nothing that's done to the bottle panics,** and nor does finding a diver or an ornament, working out the advice or choosing the chimes.
-11. **The page asks before it floods the bottle or forgets the discoveries, and it passes at most a quarter of a second at a time.** These two rest on Stet's experimental model of a page.
+10. **Nothing that's done to the bottle panics,** and nor does finding a diver or an ornament, working out the advice, choosing the chimes, bobbing, or telling whether a discovery has been made.
+11. **The page asks before it floods the bottle or forgets the discoveries, and it passes at most a quarter of a second at a time.** A yes to a flood doesn't allow forgetting. Only recording a discovery, forgetting them and saving the bottle write to the browser's storage. These rest on Stet's experimental model of a page. They cover the function that starts a fresh bottle, and wouldn't stop other code in play.stet from replacing it.
 
-The proofs stop at the rules' answers. They don't show that a button calls the right rule, or that a view draws what it's given. Those about handling and time don't cover a new flood, which replaces the whole bottle.
+The proofs stop at the rules' answers. They don't show that a button calls the right rule, or that a view draws what it's given. Those about handling and time don't cover a new flood or a reload, which replace the whole bottle. They say which way a team goes, and little about how fast.
 
 ### Only tested
 
@@ -54,23 +59,29 @@ The proofs stop at the rules' answers. They don't show that a button calls the r
 - That a hidden tab carries on from where it was, and that the water keeps the same time at 4, 30 and 144 frames a second.
 - That a freed diver or a crowded-out ornament goes to the *nearest* free lane, which lane an arrow moves to, and which buildings are lit.
 - The discoveries, and the sentence that goes with each judgment and piece of advice.
-- All that the page shows, and its pointer, touch and keys. The tests read back the figures, the gauge, the scales and where things are drawn. They check which chimes are chosen, but not how those sound. Colors, scenery and twirling aren't tested.
+- That the bottle comes back as it was after a reload.
+- All that the page shows, and its pointer, touch and keys. The tests read back the figures, the gauge, the scales and where things are drawn. They check which chimes are played, but not how those sound. Colors, scenery and twirling aren't tested.
 
 ### Checked as it runs
 
-Panics aren't ruled out in the views, the bobbing or the watch for discoveries. For instance, when a view asks a team about one of its divers, it's checked on each call that the diver is in that team.
+A saved bottle is checked against rule 3 as it's read, and one that fails is set aside for a fresh one.
+
+Panics aren't ruled out in the views, the handlers or the hovering clock. For instance, when a view asks a team about one of its divers, it's checked on each call that the diver is in that team.
 
 ## Other things that you'll notice
 
 - Only a diver at the top can be trimmed, moved, hooked or unhooked. It can let go at any depth.
 - Each team keeps to the lane over one building. Floating teams change places, and a lane whose team is down is taken.
+- A press on a team that's down squeezes the bottle, and stays a squeeze even if the team comes up. Only a short tap there drops its ornament.
 - An empty hook catches an ornament on its way down. It passes by one that's home.
 - An ornament that's dropped over another falls to the nearest clear place.
+- "Make Bruno go first" counts when nobody is trimmed lower than he is, and Pip is trimmed higher.
+- A small screen shows only the newest notice of a discovery, over the title.
 - The browser remembers the bottle and the discoveries. A reload turns off the steady squeeze and the warmer, and "Flood it again" shuffles the ornaments.
 - Tabs share the discoveries, but each plays with its own bottle. The one that changed last is the one that's remembered.
 
 ## The code
 
-In site/src, rules/ has no vars or views. Its counting.stet and rescue.stet are only there for the proofs. play.stet holds the bottle and runs it, picture/ draws it, and panels/ has the cards beside it.
+In site/src, rules/ has no vars or views. Its counting.stet and rescue.stet are only there for the proofs. play.stet holds the bottle, runs it and saves it, picture/ draws it, and panels/ has the cards beside it.
 
 The page uses Stet's look, icons, tabs, menus, dialogs, toasts, tooltips and shortcuts. It doesn't use extra/data_table, since the five ornaments are a short illustrated list, with no columns and nothing to sort.
