@@ -8,22 +8,30 @@ It's written in Stet, whose pages are experimental. It has only been tried in Ch
     stet test
     stet prove
 
-## Questions for the owner
-
-1. **May an ornament jump sideways?** One that's let go over another goes straight to the nearest clear lane, however far off that is. So with three others dropped in the right places, the horse can slide from the park to its home without being lifted. The alternatives are to let ornaments share a doorstep, or to refuse to let go there, which would need another way to free an anchored diver.
-2. **Should "Start from the beginning" reach other open tabs?** It doesn't, and a tab that still has a played bottle discovers again whatever that shows. The alternative is to reset every tab's bottle, though only one of them asked.
-
 ## How to play
 
 | To | Do this | Key |
 |-|-|-|
 | Squeeze | Press and hold the bottle or the button, or slide for a steady squeeze | S |
 | Warm the water | Press its button, and again to let it cool | W |
-| See why a diver floats | Tap it, or its name on the card, and watch the scales | E |
+| See why a diver floats | Tap it or its name, and watch the scales | E |
 | Trim its bubble | Use the slider on its card | |
 | Move it along | Drag it sideways, or use the arrows | A, D |
 | Hook divers together | Drag one under another, or use "Hook under…" | |
 | Drop an ornament | Tap it, or press "Let go" | X |
+| Slow it all down | Press "Slow motion" | |
+| Stop the clock, or carry on | Press its button | P |
+| Look back | Stop the clock, and then slide, visit the turning points, or play it again | |
+
+## Stopping the clock
+
+- **Slow motion** runs the water at a quarter of its speed. The hovering clock counts the water's seconds.
+- **A stopped bottle is frozen.** Any diver can be chosen, but trying to squeeze, warm or handle anything only says why not. "Carry on" resumes from the present, with the steady squeeze and the warmer as they were. A hold that ended meanwhile eases off only then.
+- **The slider** covers the last sixty seconds of the water's time, leaving out any in which nothing changed. The picture, the gauge, the card and the list of ornaments show the chosen moment. "Play it again" runs from there at either speed, and stays stopped at the present.
+- **A turning point** is a team leaving the top or the bottom, turning round in between or catching an ornament, or an ornament landing at home. Ties go from left to right. A visit chooses the diver concerned, and says what happened and why. It never blames the squeeze for what warmth, trimming or letting go did.
+- **The past** earns no discovery, rings no chime and is never saved. A reload, a flood or starting from the beginning empties it, and runs the clock at full speed.
+
+Every moment that's shown as the past is one that this bottle really passed through, in that order. Stopping and looking back never change the bottle, and all its rules hold at either speed.
 
 ## Where the brief was open
 
@@ -74,11 +82,12 @@ Panics aren't ruled out in the views, the handlers or the hovering clock. For in
 - Each team keeps to the lane over one building. Floating teams change places, and a lane whose team is down is taken.
 - A press on a team that's down squeezes the bottle, and stays a squeeze even if the team comes up. Only a short tap there drops its ornament.
 - An empty hook catches an ornament on its way down. It passes by one that's home.
-- An ornament that's dropped over another falls to the nearest clear place.
+- An ornament that's dropped over another goes straight to the nearest clear lane, however far off that is, and even if it's the ornament's home.
 - "Make Bruno go first" counts when nobody is trimmed lower than he is, and Pip is trimmed higher.
 - A small screen shows only the newest notice of a discovery, over the title.
 - The browser remembers the bottle and the discoveries. A reload turns off the steady squeeze and the warmer, and "Flood it again" shuffles the ornaments.
 - Tabs share the discoveries, but each plays with its own bottle. The one that changed last is the one that's remembered.
+- "Start from the beginning" leaves other tabs' bottles alone, so they may discover things again.
 
 ## The code
 
