@@ -42,10 +42,14 @@ body { background: var(--night); color: var(--cream) }
 .toasts { --toasts-inset: auto auto 1rem 1rem }
 
 /* A small screen has only its title to spare, which is room for the newest notice. */
-@media (max-width: 1099px) {
-  .toasts { --toasts-inset: 2px 1rem auto auto }
+@media (max-width: 1099px), (max-height: 675px) {
+  .toasts { --toasts-inset: 2px auto auto 1rem }
   .toast { margin-top: 0 }
   .toast ~ .toast { display: none }
+}
+
+@media (max-width: 1099px) {
+  .toasts { --toasts-inset: 2px 1rem auto auto }
 }
 
 /* The look's grays are replaced by the blues of the night. */

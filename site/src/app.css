@@ -1,6 +1,6 @@
 main {
   display: grid;
-  grid-template: "title stage bench" auto "story stage bench" 1fr / clamp(270px, 25vw, 390px) minmax(0, auto) clamp(360px, 28vw, 420px);
+  grid-template: "title stage bench" auto "time stage bench" auto "story stage bench" 1fr / clamp(270px, 25vw, 390px) minmax(0, auto) clamp(360px, 28vw, 420px);
   justify-content: center;
   gap: 12px;
   min-height: 100dvh;
@@ -16,23 +16,24 @@ header p { margin: 4px 0 0; color: var(--faint) }
 
 .stage { grid-area: stage; position: sticky; top: 14px; align-self: start }
 .frame { width: calc((100dvh - 28px) * 620 / 900); max-width: 100%; margin: auto }
+.time { grid-area: time }
 .bench { grid-area: bench }
 .story { grid-area: story }
 .bench, .story { display: grid; gap: 12px; align-content: start }
 
-/* With less room, the four cards go in one column beside the bottle. */
+/* With less room, the five cards go in one column beside the bottle. */
 @media (max-width: 1099px) {
-  main { grid-template: "stage title" "stage ." "stage ." "stage ." "stage ." / minmax(0, auto) 360px; align-content: start; padding-inline: 12px }
+  main { grid-template: "stage title" "stage time" "stage ." "stage ." "stage ." "stage ." / minmax(0, auto) 360px; align-content: start; padding-inline: 12px }
   .bench, .story { display: contents }
   .bench > :global(.inspector) { order: 1 }
   .story > :global(:last-child) { order: 2 }
 }
 
-/* On a phone they go below it, and the bottle leaves room for its two buttons to show. */
+/* On a phone they go below it, and the bottle leaves room for the clock and its two buttons. */
 @media (max-width: 639px) {
   main { display: flex; flex-direction: column; justify-content: start; gap: 10px; overflow-x: clip; padding: 8px }
   h1 { font-size: 1.7rem; text-align: center }
   header p { display: none }
   .stage { position: relative; top: 0; display: flex; justify-content: center; width: 100% }
-  .frame { flex: none; width: min(112vw, (100svh - 140px) * 620 / 900); min-width: 260px; max-width: none; margin: 0 }
+  .frame { flex: none; width: min(112vw, (100svh - 205px) * 620 / 900); min-width: 260px; max-width: none; margin: 0 }
 }

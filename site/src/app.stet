@@ -4,6 +4,7 @@ import widgets/tooltips
 import ./chimes { Speaker, WebAudio }
 import ./keys
 import ./logbook
+import ./panels/clock { ClockPanel }
 import ./panels/controls { Controls }
 import ./panels/guide { Guide }
 import ./panels/inspector { Inspector }
@@ -27,6 +28,7 @@ view Page() {
       <p>"Five glass divers, one sunken avenue, and the reason things float."</p>
     </header>
     <div class="stage"><div class="frame"><Scene/></div><Toolbar/></div>
+    <div class="time"><ClockPanel/></div>
     <div class="bench"><Controls/><Inspector/></div>
     <div class="story"><Guide/><Salvage/></div>
     <toasts.ToastList/>

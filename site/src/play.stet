@@ -7,6 +7,7 @@ import ./rules/avenue { Building }
 import ./rules/bottle { Bottle, Side }
 import ./rules/discovery { Discovery, Lookout }
 import ./rules/diver { Name, Trim }
+import ./rules/pace { Pace }
 import ./rules/tune { notes_between }
 import ./rules/water { Squeeze, Water, coolest, hardest_squeeze, longest_step, warmest }
 
@@ -18,6 +19,7 @@ live saved = storage.slot("bottle", Bottle())
 
 pub var bottle = @saved.value
 pub var motion = Motion(@bottle)
+pub var pace = Pace()
 var lookout = Lookout()
 
 // The bottle as the chimes last heard it. Handling changes it between frames, as time does in them.
@@ -50,6 +52,8 @@ pub fn release(by: Grip) { @grips.retain(other => other != by) }
 pub fn set_steady_squeeze(squeeze: Squeeze) { @steady_squeeze = squeeze }
 pub fn set_warming(is_on: Bool) { @is_warming = is_on }
 
+pub fn toggle_slow_motion() { @pace.toggle() }
+
 pub fn choose(name: Name) { @chosen = name }
 pub fn trim(name: Name, amount: Trim) { @bottle.trim(name, amount) }
 pub fn move(from: Building, to: Building) { @bottle.move(from, to) }
@@ -66,6 +70,7 @@ pub fn start_with(take fresh: Bottle) {
   @motion = Motion(fresh)
   @heard = fresh
   @bottle = fresh
+  @pace = Pace()
   @lookout = Lookout()
   @steady_squeeze = 0
   @is_warming = false
@@ -89,7 +94,7 @@ task run {
   var last_frame = await next_frame_ms()
   loop {
     now = await next_frame_ms()
-    pass_time(min(now - last_frame, longest_gap))
+    pass_time(@pace.water_time(min(now - last_frame, longest_gap)))
     chimes.ring(notes_between(@heard, @bottle))
     @heard = @bottle
     record_discoveries()
