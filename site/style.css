@@ -39,6 +39,9 @@ body { background: var(--night); color: var(--cream) }
 .panel > header { display: flex; justify-content: space-between; align-items: baseline; gap: 8px }
 .panel > header p { color: var(--faint); font-size: 0.87rem }
 
+/* A control that's frozen with the clock looks disabled, but still hears a press. */
+.frozen { opacity: 0.5; cursor: not-allowed }
+
 .toasts { --toasts-inset: auto auto 1rem 1rem }
 
 /* A small screen has only its title to spare, which is room for the newest notice. */

@@ -2,6 +2,7 @@
 import test_tabs { BrowserTab, css, open_tab, role, wait }
 
 pub const steady = "Slide for a steady squeeze."
+pub const refusal = "Not while the clock is stopped."
 
 // The simulation takes the same small steps at any frame rate, and a low one is quicker to test.
 pub fn open_bottle() -> BrowserTab {

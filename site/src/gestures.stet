@@ -11,10 +11,12 @@ const least_drag = 12.0
 const longest_tap = 500.0
 
 // `ring` is where the team's top ring was when it was pressed. If the team was down then, the press
-// is a squeeze, and stays one even if the team comes up.
+// is a squeeze, and stays one even if the team comes up. One that began with the clock stopped only
+// chooses a diver, even if the clock is running again by its end.
 data Press {
   handle: Handle,
   is_squeeze: Bool,
+  began_stopped: Bool,
   ring: Point,
   start: Point,
   started_at: F64,
@@ -33,6 +35,7 @@ pub live ghost: Ghost? = @presses.values().filter_map(press => ghost_of(press)).
 
 fn ghost_of(held: Press) -> Ghost? {
   ring = held.ring + (try held.dragged_to) - held.start
+  if held.began_stopped or play.is_stopped { return none }
   if held.is_squeeze or not play.bottle.team_of(held.handle.diver).is_at_top() { return none }
   Ghost { handle: held.handle, ring, drop: drop_at(play.bottle, held.handle.diver, ring) }
 }
@@ -53,7 +56,7 @@ pub fn begin(event: PointerEvent) {
   team = play.bottle.team_of(handle.diver)
   is_squeeze = not team.is_at_top()
   if is_squeeze {
-    play.grip(:pointer(event.id))
+    if not play.is_stopped { play.grip(:pointer(event.id)) }
   } else if @presses.any((id, press) => id != event.id and not press.is_squeeze) {
     return
   }
@@ -63,6 +66,7 @@ pub fn begin(event: PointerEvent) {
   @presses[event.id] = Press {
     handle,
     is_squeeze,
+    began_stopped: play.is_stopped,
     ring: Point { x: pose.x, y: pose.y },
     start,
     started_at: event.time_stamp,
@@ -88,7 +92,13 @@ pub fn cancel(event: PointerEvent) {
 }
 
 fn carry_out(held: Press, now: F64) {
-  if held.is_squeeze and now - held.started_at > longest_tap { return }
+  if held.began_stopped and not play.is_stopped { return }
+  if held.is_squeeze and now - held.started_at > longest_tap {
+    if held.began_stopped { play.refuse() }
+    return
+  }
+
+  if play.is_stopped and held.dragged_to is not none { play.refuse() }
   from = play.bottle.lane_of(held.handle.diver)
   if held.handle.is_cargo and held.dragged_to is none { play.let_go(from) }
   drop = ghost_of(held)?.drop else return

@@ -1,5 +1,5 @@
 import test_tabs { BrowserTab, becomes_true, css, wait }
-import ./browsing { drawn_at, first_dive, open_bottle, squeeze_for, steady, text_of }
+import ./browsing { drawn_at, first_dive, open_bottle, refusal, squeeze_for, steady, text_of }
 
 with test_tabs
 
@@ -223,4 +223,42 @@ test "only the main button chooses a diver" {
   expect text_of(tab, "#verdict b") == "Pip is floating."
   drag(tab, (280.0, 230.0), (280.0, 230.0))
   expect text_of(tab, "#verdict b") == "Otto is floating."
+}
+
+test "while the clock is stopped a tap chooses a diver, and any other press is refused" {
+  set_time_limit(120s)
+  tab = first_dive()
+  before = tab.stored(:local, "bottle")
+  tab.press("p")
+  for (point, verdict) in [((400.0, 690.0), "Bruno is stuck."), ((280.0, 230.0), "Otto is floating.")] {
+    drag(tab, point, point)
+    tab.pointer_up()
+    expect text_of(tab, "#verdict b") == verdict and not tab.is_visible(refusal)
+  }
+
+  // These hold open water, Bruno and the lantern, and drag Otto to the park.
+  for (from, to) in [
+    ((280.0, 400.0), (280.0, 400.0)),
+    ((400.0, 690.0), (400.0, 690.0)),
+    ((280.0, 305.0), (280.0, 305.0)),
+    ((280.0, 230.0), (460.0, 230.0)),
+  ] {
+    drag(tab, from, to)
+    wait(600ms)
+    expect tab.count(css(".outline")) == 0 and not is_held(tab)
+    tab.pointer_up()
+    expect tab.is_visible(refusal)
+
+    // It does nothing either if the clock starts or stops halfway through it.
+    drag(tab, from, to)
+    tab.press("p")
+    tab.pointer_up()
+    drag(tab, from, to)
+    tab.press("p")
+    tab.pointer_up()
+    tab.press("p")
+    wait(400ms)
+    expect tab.stored(:local, "bottle") == before
+    tab.press("p")
+  }
 }

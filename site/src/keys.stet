@@ -3,7 +3,7 @@ import widgets/shortcuts { Command }
 import ./play
 import ./rules/diver { Name }
 
-pub type Shortcut = squeeze | warm | next_diver | move_left | move_right | let_go
+pub type Shortcut = squeeze | warm | next_diver | move_left | move_right | let_go | clock
 
 pub const commands: List<Command<Shortcut>> = [
   Command { id: :squeeze, label: "Squeeze, while it’s held", keys: "s" },
@@ -12,6 +12,7 @@ pub const commands: List<Command<Shortcut>> = [
   Command { id: :move_left, label: "Move that diver left", keys: "a" },
   Command { id: :move_right, label: "Move that diver right", keys: "d" },
   Command { id: :let_go, label: "Let go of its ornament", keys: "x" },
+  Command { id: :clock, label: "Stop the clock, or carry on", keys: "p" },
 ]
 
 var listener = shortcuts.Listener()
@@ -26,6 +27,7 @@ pub fn press(event: KeyEvent) {
     :move_left => play.nudge(play.chosen, :left)
     :move_right => play.nudge(play.chosen, :right)
     :let_go => play.let_go(play.bottle.lane_of(play.chosen))
+    :clock => play.toggle_clock()
   }
 }
 

@@ -1,5 +1,6 @@
 // The bottle on the page, what's being done to it, and the loop that keeps it moving.
 import storage
+import widgets/toasts
 import ./chimes
 import ./logbook
 import ./picture/motion { Motion }
@@ -8,6 +9,7 @@ import ./rules/bottle { Bottle, Side }
 import ./rules/discovery { Discovery, Lookout }
 import ./rules/diver { Name, Trim }
 import ./rules/pace { Pace }
+import ./rules/timeline { Handling, Timeline }
 import ./rules/tune { notes_between }
 import ./rules/water { Squeeze, Water, coolest, hardest_squeeze, longest_step, warmest }
 
@@ -17,7 +19,10 @@ const longest_gap = 250
 // A tab reads this as it opens, and then plays with its own bottle.
 live saved = storage.slot("bottle", Bottle())
 
-pub var bottle = @saved.value
+var timeline = Timeline(@saved.value)
+pub live bottle = @timeline.present
+pub live is_stopped = @timeline.is_stopped
+
 pub var motion = Motion(@bottle)
 pub var pace = Pace()
 var lookout = Lookout()
@@ -45,35 +50,73 @@ live wanted = Water {
 }
 
 pub fn grip(by: Grip) {
-  if not @grips.has(by) { @grips.push(by) }
+  if not @grips.has(by) and may_touch() { @grips.push(by) }
 }
 
 pub fn release(by: Grip) { @grips.retain(other => other != by) }
-pub fn set_steady_squeeze(squeeze: Squeeze) { @steady_squeeze = squeeze }
-pub fn set_warming(is_on: Bool) { @is_warming = is_on }
 
-pub fn toggle_slow_motion() { @pace.toggle() }
+pub fn set_steady_squeeze(squeeze: Squeeze) {
+  if may_touch() { @steady_squeeze = squeeze }
+}
+
+pub fn set_warming(is_on: Bool) {
+  if may_touch() { @is_warming = is_on }
+}
+
+fn handle(handling: Handling) {
+  if may_touch() { @timeline.handle(handling) }
+}
 
 pub fn choose(name: Name) { @chosen = name }
-pub fn trim(name: Name, amount: Trim) { @bottle.trim(name, amount) }
-pub fn move(from: Building, to: Building) { @bottle.move(from, to) }
-pub fn hook(lower: Building, upper: Building) { @bottle.hook(lower, upper) }
-pub fn unhook(building: Building) { @bottle.unhook(building) }
-pub fn let_go(building: Building) { @bottle.let_go(building) }
+pub fn trim(name: Name, amount: Trim) { handle(:trim(name, amount)) }
+pub fn move(from: Building, to: Building) { handle(:move(from, to)) }
+pub fn hook(lower: Building, upper: Building) { handle(:hook(lower, upper)) }
+pub fn unhook(building: Building) { handle(:unhook(building)) }
+pub fn let_go(building: Building) { handle(:let_go(building)) }
 
 pub fn nudge(name: Name, side: Side) {
   from = @bottle.lane_of(name)
-  if @bottle.next_lane(from, side) is some(to) { move(from, to) }
+  if may_touch() and @bottle.next_lane(from, side) is some(to) { move(from, to) }
+}
+
+// If the answer is no, this also says why.
+fn may_touch() -> Bool {
+  if @is_stopped { refuse() }
+  not @is_stopped
+}
+
+pub action refuse() {
+  skip if running
+
+  if await toasts.show_with_button("Not while the clock is stopped.", "Start it") { carry_on() }
+}
+
+pub fn toggle_slow_motion() { @pace.toggle() }
+
+pub fn toggle_clock() {
+  if @is_stopped { carry_on() } else { stop() }
+}
+
+// A moving picture trails behind the truth, but a still one has to agree with the card.
+fn stop() {
+  @timeline.stop()
+  @motion = Motion(@bottle)
+}
+
+fn carry_on() {
+  @timeline.carry_on()
+  refuse.stop()
 }
 
 pub fn start_with(take fresh: Bottle) {
   @motion = Motion(fresh)
   @heard = fresh
-  @bottle = fresh
+  @timeline = Timeline(fresh)
   @pace = Pace()
   @lookout = Lookout()
   @steady_squeeze = 0
   @is_warming = false
+  refuse.stop()
 }
 
 // A key that's let go in another window is never reported.
@@ -94,7 +137,7 @@ task run {
   var last_frame = await next_frame_ms()
   loop {
     now = await next_frame_ms()
-    pass_time(@pace.water_time(min(now - last_frame, longest_gap)))
+    if not @is_stopped { pass_time(@pace.water_time(min(now - last_frame, longest_gap))) }
     chimes.ring(notes_between(@heard, @bottle))
     @heard = @bottle
     record_discoveries()
@@ -114,7 +157,7 @@ fn pass_time(milliseconds: Int) {
   var left = milliseconds
   while left > 0 {
     step = min(left, longest_step)
-    @bottle.advance(@wanted, step)
+    @timeline.advance(@wanted, step)
     @motion.follow(@bottle, step)
     @lookout.watch(@bottle, step)
     left -= step

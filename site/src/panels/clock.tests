@@ -1,5 +1,5 @@
-import test_tabs { role, wait }
-import ../browsing { open_bottle, steady, text_of }
+import test_tabs { css, role, wait }
+import ../browsing { diver_depths, first_dive, hook, open_bottle, refusal, steady, text_of }
 
 with test_tabs
 
@@ -29,4 +29,97 @@ test "slow motion keeps the same time at any frame rate, until it's turned off" 
   tab.click("Slow motion")
   wait(1s)
   expect text_of(tab, "#temperature") == "32 °C"
+}
+
+test "a stopped bottle keeps still, and carries on with the same steady squeeze and warmer" {
+  tab = open_bottle()
+  wait(1s)
+  tab.type(steady, "60")
+  tab.click("Warm the water")
+  wait(1s)
+  tab.press("p")
+  wait(1m)
+  expect text_of(tab, "#label, #squeeze, #temperature") == "The clock is stopped | 10 kPa | 28 °C"
+  tab.press("p")
+  wait(1s)
+  expect text_of(tab, "#squeeze, #temperature") == "20 kPa | 36 °C"
+}
+
+test "a hold lasts through a stop, and one that has ended eases off only afterward" {
+  tab = open_bottle()
+  wait(1s)
+  tab.key_down("s")
+  wait(1s)
+  tab.click("Stop the clock")
+  tab.click("Carry on")
+  wait(4s)
+  tab.click("Stop the clock")
+  tab.key_up("s")
+  wait(5s)
+  expect text_of(tab, "#squeeze") == "50 kPa" and not tab.is_visible(refusal)
+  tab.click("Carry on")
+  wait(1s)
+  expect text_of(tab, "#squeeze") == "10 kPa"
+}
+
+type Attempt = click(Text) | slide(Text, to: Text) | key(Text) | key_on(Text)
+
+test "whatever is tried while the clock is stopped says why, and does nothing then or later" {
+  set_time_limit(120s)
+  tab = first_dive()
+  hook(tab, "Otto", "Pip")
+  wait(10s)
+  before = (tab.stored(:local, "bottle"), tab.value("Trim the bubble"))
+  for attempt in [
+    Attempt.slide(steady, "30"),
+    :slide("Trim the bubble", "150"),
+    :click("Warm the water"),
+    :click("Move left"),
+    :click("Move right"),
+    :click("Hook under…"),
+    :click("Unhook Otto"),
+    :click("Let go of the lantern"),
+    :key_on("Hold to squeeze"),
+    :key("s"),
+    :key("w"),
+    :key("a"),
+    :key("d"),
+    :key("x"),
+  ] {
+    tab.click("Stop the clock")
+    match attempt {
+      :click(target) => tab.click(target)
+      :slide(target, to) => tab.type(target, to)
+      :key(key) => tab.press(key)
+      :key_on(target) => tab.press_in(target, "enter")
+    }
+
+    expect tab.is_visible(refusal) and tab.value(steady) == "0"
+    tab.click("Carry on")
+    wait(1s)
+    expect not tab.is_visible(refusal)
+    expect (tab.stored(:local, "bottle"), tab.value("Trim the bubble")) == before
+  }
+}
+
+test "many tries get one notice, whose button starts the clock" {
+  tab = open_bottle()
+  tab.press("p")
+  for key in ["w", "x", "d"] { tab.press(key) }
+  expect tab.count(css(".toast")) == 1
+  tab.click("Start it")
+  expect tab.is_visible("Stop the clock")
+}
+
+test "any diver's card can be read while the clock is stopped, and the picture agrees with it" {
+  tab = open_bottle()
+  wait(1s)
+  tab.type(steady, "20")
+  wait(3s)
+  tab.click("Stop the clock")
+  expect text_of(tab, "#depth") == "Air at 26 cm" and diver_depths(tab) == [26, 0, 0, 0, 0]
+  tab.click("Bruno")
+  expect text_of(tab, "#verdict b") == "Bruno is floating."
+  tab.press("e")
+  expect text_of(tab, "#verdict b") == "Pip is sinking." and not tab.is_visible(refusal)
 }

@@ -13,6 +13,7 @@ pub view Controls() {
       <button
         class="big warm"
         aria-pressed={play.is_warming}
+        class.frozen={play.is_stopped}
         on.click={play.set_warming(not play.is_warming)}
       >
         <Icon name={icons.flame}/>
@@ -30,6 +31,7 @@ view SqueezeButton() {
   <button
     class="big squeeze"
     class.held={play.is_gripped}
+    class.frozen={play.is_stopped}
     on.pointerdown={if event.button == 0 { play.grip(:pointer(event.id)) }}
     on.pointermove={}
     on.pointerup={play.release(:pointer(event.id))}

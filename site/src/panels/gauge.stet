@@ -19,6 +19,7 @@ pub view Gauge() {
       min="0"
       max={most_kilopascals}
       aria-valuetext="{play.steady_squeeze / kilopascal} kilopascals"
+      class.frozen={play.is_stopped}
       value={play.steady_squeeze / kilopascal}
       on.input={play.set_steady_squeeze(value * kilopascal)}
     />

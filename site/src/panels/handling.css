@@ -7,4 +7,4 @@
 
 .hooks { display: grid; grid-template-columns: 1fr 1fr; gap: 8px }
 .drop { grid-column: span 2 }
-.drop:enabled { border-color: var(--gold); background: var(--gold); color: var(--night); font-weight: 700 }
+.drop:enabled:not(.frozen) { border-color: var(--gold); background: var(--gold); color: var(--night); font-weight: 700 }

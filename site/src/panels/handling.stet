@@ -21,20 +21,31 @@ pub view Handling(name: Name) {
     <MoveButton name={name} side={:right}><Icon name={icons.arrow_right}/></MoveButton>
   </div>
   <div class="hooks">
-    <HookMenu lower={@building}/>
-    <button disabled={not play.bottle.can_unhook(@building)} on.click={play.unhook(@building)}>
+    if play.is_stopped {
+      <button class="frozen" on.click={play.refuse()}><HookLabel/></button>
+    } else {
+      <HookMenu lower={@building}/>
+    }
+    <Button is_possible={play.bottle.can_unhook(@building)} on.click={play.unhook(@building)}>
       <Icon name={icons.unlink}/>
       if @team.divers.size > 1 { "Unhook {@team.lowest().name.label}" } else { "Unhook" }
-    </button>
-    <button class="drop" disabled={@team.cargo is none} on.click={play.let_go(@building)}>
+    </Button>
+    <Button class="drop" is_possible={@team.cargo is not none} on.click={play.let_go(@building)}>
       <Icon name={icons.arrow_down_to_line}/>
       if @team.cargo is some(ornament) {
         "Let go of the {ornament.label}"
       } else {
         "Nothing to let go of"
       }
-    </button>
+    </Button>
   </div>
+}
+
+// While the clock is stopped, a control can still be tried, so that it can say why it does nothing.
+view Button(is_possible: Bool, children: view(), ...button) {
+  <button disabled={not is_possible and not play.is_stopped} class.frozen={play.is_stopped} ...>
+    children()
+  </button>
 }
 
 view Trimmer(name: Name) {
@@ -50,7 +61,8 @@ view Trimmer(name: Name) {
       min={least_trim}
       max={most_trim}
       aria-valuetext={words.milliliters(@diver.air())}
-      disabled={not @team.is_at_top()}
+      disabled={not @team.is_at_top() and not play.is_stopped}
+      class.frozen={play.is_stopped}
       value={@diver.trim}
       on.input={play.trim(name, value)}
     />
@@ -58,14 +70,14 @@ view Trimmer(name: Name) {
 }
 
 view MoveButton(name: Name, side: Side, children: view()) {
-  <button
+  <Button
     class="icon"
     aria-label="Move {side.name}"
-    disabled={play.bottle.next_lane(play.bottle.lane_of(name), side) is none}
+    is_possible={play.bottle.next_lane(play.bottle.lane_of(name), side) is not none}
     on.click={play.nudge(name, side)}
   >
     children()
-  </button>
+  </Button>
 }
 
 view HookMenu(lower: Building) {
@@ -73,10 +85,12 @@ view HookMenu(lower: Building) {
 
   // The key closes an open menu when its last choice sinks.
   <menus.Menu key={@uppers.is_empty()} disabled={@uppers.is_empty()}>
-    view label() { <Icon name={icons.link}/> "Hook under…" }
+    view label() { <HookLabel/> }
     for upper in @uppers {
       team = play.bottle.team_over(upper) else continue
       <menus.MenuItem on.click={play.hook(lower, upper)}>{team.lowest().name.label}</menus.MenuItem>
     }
   </menus.Menu>
 }
+
+view HookLabel() { <Icon name={icons.link}/> "Hook under…" }

@@ -50,6 +50,7 @@ fn describe(bottle: Bottle, drop: Drop) -> Text {
 }
 
 fn label_text() -> Text? {
+  if play.is_stopped { return "The clock is stopped" }
   if gestures.ghost?.drop is some(drop) { return describe(play.bottle, drop) }
   if logbook.count == 0 and play.bottle.water.squeeze == 0 { return "Press and hold to squeeze" }
   if logbook.count == 0 and play.is_gripped { return "Keep holding…" }

@@ -10,3 +10,6 @@ svg {
 }
 
 .handle { cursor: grab }
+
+/* The waves, the weeds and the fish stop with the clock. */
+.stopped :global(*) { animation-play-state: paused !important }

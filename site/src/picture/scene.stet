@@ -17,6 +17,7 @@ pub view Scene() {
 
   <svg
     id="scene"
+    class.stopped={play.is_stopped}
     viewBox="0 0 {layout.width} {layout.height}"
     role="img"
     aria-label="A tall bottle with five glass divers in it"
