@@ -19,16 +19,21 @@ const longest_gap = 250
 // A tab reads this as it opens, and then plays with its own bottle.
 live saved = storage.slot("bottle", Bottle())
 
-var timeline = Timeline(@saved.value)
-pub live bottle = @timeline.present
-pub live is_stopped = @timeline.is_stopped
+pub var timeline = Timeline(@saved.value)
+pub live is_stopped = @timeline.is_stopped()
+pub live time_back = @timeline.time_back()
+
+// The views draw `bottle`, which may be in the past. Only `present` is saved, heard or searched for
+// discoveries.
+pub live bottle = @timeline.shown()
+live present = @timeline.present
 
 pub var motion = Motion(@bottle)
 pub var pace = Pace()
 var lookout = Lookout()
 
 // The bottle as the chimes last heard it. Handling changes it between frames, as time does in them.
-var heard = @bottle
+var heard = @present
 
 // The diver who's being looked at.
 pub var chosen = Name.pip
@@ -97,16 +102,24 @@ pub fn toggle_clock() {
   if @is_stopped { carry_on() } else { stop() }
 }
 
-// A moving picture trails behind the truth, but a still one has to agree with the card.
 fn stop() {
   @timeline.stop()
-  @motion = Motion(@bottle)
+  draw_exactly()
 }
 
 fn carry_on() {
   @timeline.carry_on()
+  draw_exactly()
   refuse.stop()
 }
+
+pub fn slide_to(position: Size) {
+  @timeline.slide_to(position)
+  draw_exactly()
+}
+
+// A moving picture trails behind the truth, but a still one has to agree with the card.
+fn draw_exactly() { @motion = Motion(@bottle) }
 
 pub fn start_with(take fresh: Bottle) {
   @motion = Motion(fresh)
@@ -128,9 +141,9 @@ task release_on_leaving {
 }
 
 task save {
-  restart on @bottle
+  restart on @present
 
-  @saved.set(@bottle)
+  @saved.set(@present)
 }
 
 task run {
@@ -138,8 +151,8 @@ task run {
   loop {
     now = await next_frame_ms()
     if not @is_stopped { pass_time(@pace.water_time(min(now - last_frame, longest_gap))) }
-    chimes.ring(notes_between(@heard, @bottle))
-    @heard = @bottle
+    chimes.ring(notes_between(@heard, @present))
+    @heard = @present
     record_discoveries()
     last_frame = now
   }
@@ -159,14 +172,14 @@ fn pass_time(milliseconds: Int) {
     step = min(left, longest_step)
     @timeline.advance(@wanted, step)
     @motion.follow(@bottle, step)
-    @lookout.watch(@bottle, step)
+    @lookout.watch(@present, step)
     left -= step
   }
 }
 
 fn record_discoveries() {
   for discovery in Discovery.all {
-    if not logbook.has(discovery) and @lookout.sees(discovery, @bottle) {
+    if not logbook.has(discovery) and @lookout.sees(discovery, @present) {
       logbook.record(discovery)
     }
   }

@@ -61,5 +61,10 @@ pub fn news(bottle: Bottle) -> Text? {
   if bottle.is_restored() { "The avenue is alight!" } else { none }
 }
 
+pub fn when(milliseconds_back: Int?) -> Text {
+  back = milliseconds_back else return "Now"
+  "{(F64(back.ceil_div(100)) / 10.0).to_fixed(1)} seconds ago"
+}
+
 pub fn milligrams(weight: Int) -> Text { "{weight.with_commas()} mg" }
 pub fn milliliters(volume: Int) -> Text { "{(F64(volume) / 1000.0).to_fixed(2)} ml" }

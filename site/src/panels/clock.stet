@@ -1,6 +1,8 @@
 // The controls for the water's time.
 import icons { Icon }
 import ../play
+import ../rules/timeline { Look }
+import ../words
 
 pub view ClockPanel() {
   <section class="panel clock" aria-label="The clock">
@@ -14,5 +16,28 @@ pub view ClockPanel() {
         "Slow motion"
       </button>
     </div>
+    if play.timeline.look is some(look) {
+      if play.timeline.last_position() == 0 {
+        <p id="nothing-yet">"There’s nothing to look back on yet."</p>
+      } else {
+        <Slider look={look}/>
+      }
+    }
   </section>
+}
+
+view Slider(look: Look) {
+  <div class="slider" class.past={play.time_back is not none}>
+    <label for="moment">"Look back"</label>
+    <span id="when">{words.when(play.time_back)}</span>
+    <input
+      id="moment"
+      type="range"
+      min="0"
+      max={play.timeline.last_position()}
+      aria-valuetext={words.when(play.time_back)}
+      value={look.position}
+      on.input={play.slide_to(value)}
+    />
+  </div>
 }

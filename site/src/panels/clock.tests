@@ -1,5 +1,7 @@
-import test_tabs { css, role, wait }
-import ../browsing { diver_depths, first_dive, hook, open_bottle, refusal, steady, text_of }
+import test_tabs { BrowserTab, css, role, wait }
+import ../browsing {
+  diver_depths, drawn_at, first_dive, hook, open_bottle, refusal, steady, text_of,
+}
 
 with test_tabs
 
@@ -122,4 +124,88 @@ test "any diver's card can be read while the clock is stopped, and the picture a
   expect text_of(tab, "#verdict b") == "Bruno is floating."
   tab.press("e")
   expect text_of(tab, "#verdict b") == "Pip is sinking." and not tab.is_visible(refusal)
+}
+
+fn slide_to_start(tab: BrowserTab) { tab.type("Look back", "0") }
+
+test "a stopped dive outlasts a minute of meddling, and carries on from the present" {
+  set_time_limit(120s)
+  tab = open_bottle()
+  wait(1s)
+  tab.type(steady, "20")
+  wait(3s)
+  tab.click("Stop the clock")
+  wait(1m)
+  for (from, to) in [((280.0, 400.0), (280.0, 400.0)), ((400.0, 230.0), (460.0, 230.0))] {
+    tab.point_at(css("#scene"), from.0, from.1)
+    tab.pointer_down()
+    tab.point_at(css("#scene"), to.0, to.1)
+    tab.pointer_up()
+  }
+
+  tab.press("w")
+  tab.type(steady, "50")
+  wait(2s)
+  expect diver_depths(tab)[0] == 26 and drawn_at(tab, "#diver-bruno") == (4, 0)
+  expect text_of(tab, "#temperature, #over, #found-count")
+    == "20 °C | Over the bakery | 0 of 9 discovered"
+  expect tab.value(steady) == "20"
+
+  slide_to_start(tab)
+  expect diver_depths(tab)[0] == 0
+  expect text_of(tab, "#label, #when, #squeeze")
+    == "The past: 3.0 seconds ago | 3.0 seconds ago | 0 kPa"
+  tab.click("Carry on")
+  expect diver_depths(tab)[0] == 26
+  wait(4s)
+  expect diver_depths(tab) == [86, 0, 0, 0, 0]
+}
+
+fn inn_lit() -> BrowserTab {
+  tab = first_dive()
+  for control in ["Otto", "Move left", "Move left", "Let go of the lantern"] { tab.click(control) }
+  wait(3s)
+  tab
+}
+
+test "the past shows the old avenue but not the old guide, and a reload comes back to the present" {
+  tab = inn_lit()
+  tab.click("Stop the clock")
+  expect text_of(tab, ".building.lit, #when, #home-count") == "inn | Now | 1 of 5 home"
+  slide_to_start(tab)
+  wait(1s)
+  expect text_of(tab, ".building.lit, #over, #found-count, #home-count")
+    == "Over the town hall | 4 of 9 discovered | 0 of 5 home"
+  expect tab.texts(css(".whereabouts"))[1] == "By the town hall"
+
+  tab.click("Slow motion")
+  tab.reload()
+  wait(1s)
+  expect text_of(tab, ".building.lit, #home-count") == "inn | 1 of 5 home"
+  expect tab.attribute("Slow motion", "aria-pressed") == "false"
+  tab.click("Stop the clock")
+  expect tab.is_visible("There’s nothing to look back on yet.") and not tab.is_visible("Look back")
+}
+
+test "a flood or a fresh start empties the past and runs the clock, unless it's canceled" {
+  steps: List<Text> = each(
+    ["Flood it again", "Flood it"],
+    ["For grown-ups", "Start from the beginning", "Forget them"],
+  )
+  tab = first_dive()
+  tab.click("Slow motion")
+  tab.click("Stop the clock")
+  tab.type("Look back", "100")
+  moment = (text_of(tab, "#when, #squeeze"), diver_depths(tab))
+  expect moment.0.ends_with("seconds ago | 40 kPa")
+  for step in steps[..steps.size - 1] { tab.click(step) }
+  tab.click("Cancel")
+  wait(1s)
+  expect (text_of(tab, "#when, #squeeze"), diver_depths(tab)) == moment
+
+  for step in steps { tab.click(step) }
+  wait(1s)
+  expect tab.attribute("Slow motion", "aria-pressed") == "false"
+  tab.click("Stop the clock")
+  expect tab.is_visible("There’s nothing to look back on yet.")
 }

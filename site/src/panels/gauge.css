@@ -1,6 +1,7 @@
 .track { position: relative; display: grid; gap: 6px; margin: 0 10px 0 46px; padding: 3px 0 12px; border-bottom: 3px solid var(--edge) }
 
 .bar { position: relative; height: 7px; border-radius: 0 4px 4px 0; background: var(--tint); transition: width 0.25s linear }
+.stopped .bar { transition: none }
 .bar span { position: absolute; left: -46px; color: var(--tint); font-size: 12px; line-height: 7px }
 
 /* A bar that no squeeze can pass runs off the end of the scale. */

@@ -9,7 +9,7 @@ fn percent(squeeze: Int) -> F64 { F64(squeeze) * 100.0 / F64(hardest_squeeze) }
 
 pub view Gauge() {
   <div class="gauge">
-    <div class="track" aria-hidden="true">
+    <div class="track" class.stopped={play.is_stopped} aria-hidden="true">
       for name in Name.all { <Bar name={name}/> }
       <div class="fill" style.width="{percent(play.bottle.water.squeeze)}%"></div>
     </div>

@@ -8,5 +8,6 @@ text { font-size: 13px; font-weight: 700; text-anchor: middle }
 .name-tag { fill: var(--tint) }
 .lane { fill: #fff; opacity: 0.13 }
 .plaque { fill: var(--cream) }
+.plaque.past { fill: var(--gold) }
 #label { fill: var(--night); font-size: 15px }
 .outline { opacity: 0.75; cursor: grabbing }

@@ -50,6 +50,7 @@ fn describe(bottle: Bottle, drop: Drop) -> Text {
 }
 
 fn label_text() -> Text? {
+  if play.time_back is not none { return "The past: {words.when(play.time_back)}" }
   if play.is_stopped { return "The clock is stopped" }
   if gestures.ghost?.drop is some(drop) { return describe(play.bottle, drop) }
   if logbook.count == 0 and play.bottle.water.squeeze == 0 { return "Press and hold to squeeze" }
@@ -60,7 +61,7 @@ fn label_text() -> Text? {
 // The label on the bottle's shoulder says whatever matters most just now.
 pub view Label() {
   if label_text() is some(text) {
-    <rect class="plaque" x="202" y="126" width="216" height="30" rx="15"/>
+    <rect class="plaque" class.past={play.time_back is not none} x="202" y="126" width="216" height="30" rx="15"/>
     <text id="label" x="310" y="146">{text}</text>
   }
 }

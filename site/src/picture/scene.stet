@@ -18,6 +18,7 @@ pub view Scene() {
   <svg
     id="scene"
     class.stopped={play.is_stopped}
+    class.past={play.time_back is not none}
     viewBox="0 0 {layout.width} {layout.height}"
     role="img"
     aria-label="A tall bottle with five glass divers in it"

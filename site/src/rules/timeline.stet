@@ -1,9 +1,8 @@
-// The bottle and its clock. The page can only reach the bottle through this.
-must not panic
-
+// The bottle, its clock and its past. The page can only reach the bottle through this.
 import ./avenue { Building }
 import ./bottle { Bottle }
 import ./diver { Name, Trim }
+import ./history { History }
 import ./water { Step, Water }
 
 pub type Handling =
@@ -13,21 +12,49 @@ pub type Handling =
   | unhook(Building)
   | let_go(Building)
 
-pub type Timeline { pub readonly present: Bottle, pub readonly is_stopped: Bool = false }
+// `position` says which of the history's snapshots is being looked at.
+pub data Look { position: Size }
+
+// There's a look just while the clock is stopped.
+pub type Timeline {
+  pub readonly present: Bottle,
+  pub readonly history: History,
+  pub readonly look: Look? = none,
+}
+  claim if @look is some(look) { look.position < @history.snapshots.size }
   // Nothing changes a stopped bottle, and nor does stopping it or carrying on.
   claim every pub method {
-    if old @is_stopped or @is_stopped { @present == old @present }
+    if old @is_stopped() or @is_stopped() { @present == old @present }
   }
 
-pub fn Timeline.new(take bottle: Bottle) -> Timeline { Timeline { present: bottle } }
+pub fn Timeline.new(take bottle: Bottle) -> Timeline {
+  Timeline { history: History(bottle), present: bottle }
+}
+
+pub fn Timeline.is_stopped(self) -> Bool { @look is not none }
+pub fn Timeline.last_position(self) -> Size { @history.snapshots.size - 1 }
+
+// The bottle that the page draws.
+pub fn Timeline.shown(self) -> Bottle {
+  look = @look else return @present
+  @history.snapshots[look.position].bottle
+}
+
+// How many of the water's milliseconds ago that was, unless it's the present.
+pub fn Timeline.time_back(self) -> Int? {
+  look = try @look
+  if look.position == @last_position() { return none }
+  @history.newest().time - @history.snapshots[look.position].time
+}
 
 pub fn Timeline.advance(edit self, wanted: Water, step: Step) {
-  if @is_stopped { return }
+  if @is_stopped() { return }
   @present.advance(wanted, step)
+  @history.record(@present, step)
 }
 
 pub fn Timeline.handle(edit self, handling: Handling) {
-  if @is_stopped { return }
+  if @is_stopped() { return }
   match handling {
     :trim(name, trim) => @present.trim(name, trim)
     :move(from, to) => @present.move(from, to)
@@ -37,5 +64,18 @@ pub fn Timeline.handle(edit self, handling: Handling) {
   }
 }
 
-pub fn Timeline.stop(edit self) { @is_stopped = true }
-pub fn Timeline.carry_on(edit self) { @is_stopped = false }
+pub fn Timeline.stop(edit self) {
+  if @is_stopped() { return }
+
+  // Handling is recorded with the step that follows it, and now there won't be one.
+  @history.record(@present, 1)
+  @look = Look { position: @last_position() }
+}
+
+pub fn Timeline.carry_on(edit self) { @look = none }
+
+pub fn Timeline.slide_to(edit self, position: Size) {
+  require position <= @last_position()
+
+  if @is_stopped() { @look = Look { position } }
+}
