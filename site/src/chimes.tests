@@ -64,3 +64,16 @@ test "a homecoming plays one chord, from whatever height it's let go, and a floo
   wait(1s)
   expect heard() == so_far
 }
+
+test "the past is silent, and so is coming back from it" {
+  tab = first_dive()
+  tab.click("Chimes")
+  tab.click("Stop the clock")
+  tab.click("Play it again")
+  wait(30s)
+  tab.type("Look back", "150")
+  wait(1s)
+  tab.click("Carry on")
+  wait(1s)
+  expect heard() == [784, 1047]
+}

@@ -11,7 +11,7 @@ import ./rules/diver { Name, Trim }
 import ./rules/pace { Pace }
 import ./rules/timeline { Handling, Timeline }
 import ./rules/tune { notes_between }
-import ./rules/water { Squeeze, Water, coolest, hardest_squeeze, longest_step, warmest }
+import ./rules/water { Squeeze, Step, Water, coolest, hardest_squeeze, longest_step, warmest }
 
 // A hidden tab gets no frames, so a gap longer than this many milliseconds is cut short.
 const longest_gap = 250
@@ -21,6 +21,7 @@ live saved = storage.slot("bottle", Bottle())
 
 pub var timeline = Timeline(@saved.value)
 pub live is_stopped = @timeline.is_stopped()
+pub live is_replaying = @timeline.is_replaying()
 pub live time_back = @timeline.time_back()
 
 // The views draw `bottle`, which may be in the past. Only `present` is saved, heard or searched for
@@ -118,6 +119,11 @@ pub fn slide_to(position: Size) {
   draw_exactly()
 }
 
+pub fn toggle_replay() {
+  @timeline.toggle_replay()
+  draw_exactly()
+}
+
 // A moving picture trails behind the truth, but a still one has to agree with the card.
 fn draw_exactly() { @motion = Motion(@bottle) }
 
@@ -150,7 +156,7 @@ task run {
   var last_frame = await next_frame_ms()
   loop {
     now = await next_frame_ms()
-    if not @is_stopped { pass_time(@pace.water_time(min(now - last_frame, longest_gap))) }
+    pass_time(@pace.water_time(min(now - last_frame, longest_gap)))
     chimes.ring(notes_between(@heard, @present))
     @heard = @present
     record_discoveries()
@@ -170,11 +176,20 @@ fn pass_time(milliseconds: Int) {
   var left = milliseconds
   while left > 0 {
     step = min(left, longest_step)
-    @timeline.advance(@wanted, step)
-    @motion.follow(@bottle, step)
-    @lookout.watch(@present, step)
+    if @is_replaying { replay(step) } else if not @is_stopped { advance(step) }
     left -= step
   }
+}
+
+fn advance(step: Step) {
+  @timeline.advance(@wanted, step)
+  @motion.follow(@present, step)
+  @lookout.watch(@present, step)
+}
+
+fn replay(step: Step) {
+  @timeline.replay(step)
+  if @is_replaying { @motion.follow(@bottle, step) } else { draw_exactly() }
 }
 
 fn record_discoveries() {

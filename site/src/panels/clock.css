@@ -9,3 +9,6 @@ p { color: var(--faint); font-size: 0.93rem; text-align: center }
 .slider input { grid-column: span 2; width: 100%; margin: 0 }
 #when { color: var(--faint); font-size: 0.87rem; font-variant-numeric: tabular-nums }
 .past #when { color: var(--gold); font-weight: 700 }
+
+.steps { display: flex; gap: 6px }
+.steps button { flex: auto }

@@ -21,6 +21,12 @@ pub view ClockPanel() {
         <p id="nothing-yet">"There’s nothing to look back on yet."</p>
       } else {
         <Slider look={look}/>
+        <div class="steps">
+          <button on.click={play.toggle_replay()}>
+            <Icon name={if play.is_replaying { icons.pause } else { icons.rotate_ccw }}/>
+            if play.is_replaying { "Pause" } else { "Play it again" }
+          </button>
+        </div>
       }
     }
   </section>

@@ -209,3 +209,57 @@ test "a flood or a fresh start empties the past and runs the clock, unless it's 
   tab.click("Stop the clock")
   expect tab.is_visible("There’s nothing to look back on yet.")
 }
+
+test "a replay runs from the chosen moment at either speed, and stays stopped at the present" {
+  tab = open_bottle()
+  wait(1s)
+  tab.type(steady, "60")
+  wait(5s)
+  tab.click("Stop the clock")
+  present = diver_depths(tab)
+
+  // At five frames a second, the snapshots are 40 ms apart.
+  tab.type("Look back", "25")
+  tab.click("Play it again")
+  wait(1s)
+  expect text_of(tab, "#when, #squeeze") == "3.0 seconds ago | 20 kPa"
+  tab.click("Slow motion")
+  wait(4s)
+  expect text_of(tab, "#when, #squeeze") == "2.0 seconds ago | 30 kPa"
+  expect 20 < diver_depths(tab)[0] < 30
+
+  tab.click("Pause")
+  wait(4s)
+  expect text_of(tab, "#when") == "2.0 seconds ago"
+  tab.click("Play it again")
+  wait(20s)
+  expect text_of(tab, "#label, #when, #squeeze") == "The clock is stopped | Now | 50 kPa"
+  expect diver_depths(tab) == present
+
+  // From the present, it goes back to the start. Sliding ends it.
+  tab.click("Play it again")
+  wait(4s)
+  expect text_of(tab, "#squeeze") == "10 kPa"
+  slide_to_start(tab)
+  wait(4s)
+  expect text_of(tab, "#squeeze") == "0 kPa"
+}
+
+test "a replay isn't saved, discovers nothing and doesn't run the hovering clock" {
+  set_time_limit(120s)
+  tab = first_dive()
+  tab.click(role(:tab, "Hover like a fish"))
+  tab.click("Stop the clock")
+
+  // Once another tab has forgotten the discoveries, only those that the present shows come back.
+  tab.store(:local, "logbook", none)
+  wait(1s)
+  saved = (tab.stored(:local, "bottle"), tab.stored(:local, "logbook"))
+  tab.click("Play it again")
+  always(
+    () => text_of(tab, "#found-count, #hover-clock") == "2 of 9 discovered | 0 of 15 seconds"
+      and (tab.stored(:local, "bottle"), tab.stored(:local, "logbook")) == saved,
+    () => wait(30s),
+  )
+  expect text_of(tab, "#when") == "Now"
+}

@@ -20,6 +20,12 @@ pub fn History.new(take bottle: Bottle) -> History {
 
 pub fn History.newest(self) -> read Snapshot { @snapshots[@snapshots.size - 1] }
 
+pub fn History.gap_after(self, position: Size) -> Int {
+  require position + 1 < @snapshots.size
+
+  @snapshots[position + 1].time - @snapshots[position].time
+}
+
 pub fn History.record(edit self, bottle: Bottle, step: Step) {
   // Wherever the bottle comes to rest is worth keeping, however soon it's disturbed.
   if bottle == @newest().bottle {

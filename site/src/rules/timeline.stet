@@ -12,8 +12,9 @@ pub type Handling =
   | unhook(Building)
   | let_go(Building)
 
-// `position` says which of the history's snapshots is being looked at.
-pub data Look { position: Size }
+// `position` says which of the history's snapshots is being looked at. During a replay,
+// `played` is the time since that one.
+pub data Look { position: Size, played: Size? = none }
 
 // There's a look just while the clock is stopped.
 pub type Timeline {
@@ -32,6 +33,7 @@ pub fn Timeline.new(take bottle: Bottle) -> Timeline {
 }
 
 pub fn Timeline.is_stopped(self) -> Bool { @look is not none }
+pub fn Timeline.is_replaying(self) -> Bool { @look?.played is not none }
 pub fn Timeline.last_position(self) -> Size { @history.snapshots.size - 1 }
 
 // The bottle that the page draws.
@@ -78,4 +80,28 @@ pub fn Timeline.slide_to(edit self, position: Size) {
   require position <= @last_position()
 
   if @is_stopped() { @look = Look { position } }
+}
+
+// Nothing comes after the present, so a replay from there goes back to the start.
+pub fn Timeline.toggle_replay(edit self) {
+  look = @look else return
+  if @is_replaying() or @last_position() == 0 {
+    @look = Look { position: look.position }
+  } else {
+    @look = Look {
+      position: if look.position < @last_position() { look.position } else { 0 },
+      played: 0,
+    }
+  }
+}
+
+pub fn Timeline.replay(edit self, step: Step) {
+  look = @look else return
+  var position = look.position, played = (look.played else return) + step
+  while position < @last_position() and played >= @history.gap_after(position) {
+    played -= @history.gap_after(position)
+    position += 1
+  }
+
+  @look = if position < @last_position() { Look { position, played } } else { Look { position } }
 }

@@ -43,7 +43,13 @@ test "each place that a diver has rested can be seen again, and so can a move ju
     == [:inn, :park, :belfry, :town_hall]
 }
 
-type Event = wait(Water, Step) | handle(Handling) | stop | carry_on | slide(percent: u8)
+type Event =
+  | wait(Water, Step)
+  | handle(Handling)
+  | stop
+  | carry_on
+  | slide(share: u8)
+  | toggle_replay
 
 test "whatever is done, the bottle matches one with no clock, and the past is what that went through" (
   seed: u8,
@@ -55,6 +61,7 @@ test "whatever is done, the bottle matches one with no clock, and the past is wh
     match event {
       :wait(wanted, step) => for _ in 0..100 {
         timeline.advance(wanted, step)
+        timeline.replay(step)
         if is_running { plain.advance(wanted, step) }
         passed.push(plain)
       }
@@ -71,7 +78,8 @@ test "whatever is done, the bottle matches one with no clock, and the past is wh
         timeline.carry_on()
         is_running = true
       }
-      :slide(percent) => timeline.slide_to(timeline.last_position() * percent / 255)
+      :slide(share) => timeline.slide_to(timeline.last_position() * share / 255)
+      :toggle_replay => timeline.toggle_replay()
     }
 
     expect timeline.present == plain
