@@ -1,12 +1,17 @@
 // Helpers for the tests that play with a bottle.
 import ./bottle { Bottle }
-import ./water { Water, hardest_squeeze, longest_step }
+import ./timeline { Timeline }
+import ./water { Step, Water, hardest_squeeze, longest_step }
 
 pub const left_alone = Water {}
 pub const squeezed = Water { squeeze: hardest_squeeze }
 
 pub fn hold(edit bottle: Bottle, wanted: Water, time: Duration) {
   for _ in 0..time.ms() / longest_step { bottle.advance(wanted, longest_step) }
+}
+
+pub fn run(edit timeline: Timeline, wanted: Water, time: Duration, step: Step = longest_step) {
+  for _ in 0..time.ms() / step { timeline.advance(wanted, step) }
 }
 
 // Mabel has the cat, Otto the lantern and Juno the postbox. Bruno is stuck below with the bell.

@@ -3,6 +3,7 @@ import ./avenue { Building }
 import ./bottle { Bottle }
 import ./diver { Name, Trim }
 import ./history { History }
+import ./turning { Spotter }
 import ./water { Step, Water }
 
 pub type Handling =
@@ -21,6 +22,7 @@ pub type Timeline {
   pub readonly present: Bottle,
   pub readonly history: History,
   pub readonly look: Look? = none,
+  spotter: Spotter,
 }
   claim if @look is some(look) { look.position < @history.snapshots.size }
   // Nothing changes a stopped bottle, and nor does stopping it or carrying on.
@@ -29,7 +31,7 @@ pub type Timeline {
   }
 
 pub fn Timeline.new(take bottle: Bottle) -> Timeline {
-  Timeline { history: History(bottle), present: bottle }
+  Timeline { history: History(bottle), spotter: Spotter(bottle), present: bottle }
 }
 
 pub fn Timeline.is_stopped(self) -> Bool { @look is not none }
@@ -51,8 +53,9 @@ pub fn Timeline.time_back(self) -> Int? {
 
 pub fn Timeline.advance(edit self, wanted: Water, step: Step) {
   if @is_stopped() { return }
+  before = @present
   @present.advance(wanted, step)
-  @history.record(@present, step)
+  @history.record(@present, step, @spotter.watch(before, @present))
 }
 
 pub fn Timeline.handle(edit self, handling: Handling) {
@@ -70,7 +73,7 @@ pub fn Timeline.stop(edit self) {
   if @is_stopped() { return }
 
   // Handling is recorded with the step that follows it, and now there won't be one.
-  @history.record(@present, 1)
+  @history.record(@present, 1, [])
   @look = Look { position: @last_position() }
 }
 

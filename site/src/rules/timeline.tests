@@ -1,8 +1,5 @@
+import ./playing { run }
 import ./water { hardest_squeeze, warmest }
-
-fn run(edit timeline: Timeline, wanted: Water, time: Duration, step: Step = 20) {
-  for _ in 0..time.ms() / step { timeline.advance(wanted, step) }
-}
 
 fn seconds_covered(timeline: Timeline) -> F64 {
   F64(timeline.history.newest().time - timeline.history.snapshots[0].time) / 1000.0

@@ -1,0 +1,143 @@
+// The turning points of a dive, and what brought each one about.
+must not panic
+
+import ./avenue { Building, Ornament }
+import ./bottle { Bottle }
+import ./diver { Name }
+import ./team { Team }
+import ./water { Water }
+
+pub table Way | is_up: Bool {
+  from_top    | false
+  from_bottom | true
+  round_down  | false
+  round_up    | true
+}
+
+pub type Cause =
+  | squeezing
+  | easing
+  | warming
+  | cooling
+  | trimming
+  | letting_go
+  | hooking
+  | unhooking
+
+// A team that sets off is named by its leader, and one that catches something by its lowest diver.
+pub type Turn = sets_off(Name, Way, List<Cause>) | catches(Name, Ornament) | lands(Ornament)
+
+pub fn Turn.diver(self) -> Name? {
+  match self {
+    :sets_off(name, _, _) | :catches(name, _) => name
+    :lands(_) => none
+  }
+}
+
+pub fn Turn.building(self, bottle: Bottle) -> Building {
+  match self {
+    :sets_off(name, _, _) | :catches(name, _) => bottle.lane_of(name)
+    :lands(ornament) => ornament.home
+  }
+}
+
+// These don't need a step of time, since an ornament can be set down on its own doorstep.
+pub fn homecomings(before: Bottle, after: Bottle) -> List<Turn> {
+  Ornament.all
+    .filter(ornament => after.is_home(ornament) and not before.is_home(ornament))
+    .map(ornament => Turn.lands(ornament))
+}
+
+// What a diver was last seen doing. Hovering doesn't count, since a team may hover as it turns.
+type Course = at_top | going_down | on_bottom | going_up
+
+fn course_of(team: Team, heading: Course?) -> Course? {
+  if team.is_at_top() { return :at_top }
+  if team.is_on_bottom() { :on_bottom } else { heading }
+}
+
+fn heading_of(downward: Int) -> Course? {
+  if downward == 0 { return none }
+  if downward > 0 { :going_down } else { :going_up }
+}
+
+// A team that lets go on the street may settle further, and a diver that's unhooked may rise to the
+// top. Neither is a turning point.
+table way_between(course: Course, heading: Course) -> Way? {
+  :at_top     | :going_down => :from_top
+  :on_bottom  | :going_up   => :from_bottom
+  :going_up   | :going_down => :round_down
+  :going_down | :going_up   => :round_up
+  _           | _           => none
+}
+
+// `stepped` is the bottle as the last step left it, before any handling since.
+pub type Spotter { stepped: Bottle, courses: List<Course?> }
+  claim @courses.size == Name.all.size
+
+pub fn Spotter.new(bottle: Bottle) -> Spotter {
+  courses = Name.all.map(name => {
+    team = bottle.team_of(name)
+    course_of(team, heading_of(-team.lift(bottle.water)))
+  })
+
+  Spotter { stepped: bottle, courses }
+}
+
+// What the teams did in one step of time.
+pub fn Spotter.watch(edit self, before: Bottle, after: Bottle) -> List<Turn> {
+  var turns = List<Turn>()
+  for i, name in Name.all {
+    (team, moved) = (before.team_of(name), after.team_of(name))
+    heading = heading_of(moved.depth - team.depth)
+    if name == team.leader()
+        and @courses[i] is some(course)
+        and heading is some(now)
+        and way_between(course, now) is some(way) {
+      why = causes(way, @stepped.team_of(name), team, before.water, after.water)
+      turns.push(:sets_off(name, way, why))
+    }
+
+    if name == team.lowest().name and team.cargo is none and moved.cargo is some(ornament) {
+      turns.push(:catches(name, ornament))
+    }
+
+    @courses[i] = course_of(moved, heading else @courses[i])
+  }
+
+  @stepped = after
+  turns
+}
+
+fn Way.is_favored_by(self, lift: Int) -> Bool {
+  if @is_up { lift > 0 } else { lift < 0 }
+}
+
+// What tipped the scales in a step. Handling turned `unhandled` into `team`, and then the water
+// went from `was` to `water`.
+fn causes(way: Way, unhandled: Team, team: Team, was: Water, water: Water) -> List<Cause> {
+  var found = List<Cause>()
+  if way.is_favored_by(team.lift(was) - unhandled.lift(was)) {
+    found.push(handling_between(unhandled, team, way))
+  }
+
+  // The water gets no share if the team would have gone without it.
+  if way.is_favored_by(team.lift(was)) { return found }
+  if way.is_up {
+    // Warmth that came earlier counts too, if no easing could have done without it.
+    if water.temperature > was.temperature or team.lift(Water {}) <= 0 { found.push(:warming) }
+    if water.squeeze < was.squeeze { found.push(:easing) }
+  } else {
+    if water.temperature < was.temperature { found.push(:cooling) }
+    if water.squeeze > was.squeeze { found.push(:squeezing) }
+  }
+
+  found
+}
+
+// A team that sets off upward was out of reach, so all that it can have done is let go.
+fn handling_between(before: Team, after: Team, way: Way) -> Cause {
+  if way.is_up { return :letting_go }
+  if after.divers.size > before.divers.size { return :hooking }
+  if after.divers.size < before.divers.size { :unhooking } else { :trimming }
+}
