@@ -1,5 +1,5 @@
 import test_tabs { BrowserTab, wait }
-import ./browsing { first_dive, open_bottle, steady, text_of }
+import ./browsing { diver_depths, first_dive, open_bottle, steady, text_of }
 
 with test_tabs, Speaker = Silence {}
 
@@ -76,4 +76,24 @@ test "the past is silent, and so is coming back from it" {
   tab.click("Carry on")
   wait(1s)
   expect heard() == [784, 1047]
+}
+
+test "a short dive is played again in silence from its first turning point" {
+  tab = open_bottle()
+  wait(1s)
+  tab.type(steady, "20")
+  wait(3s)
+  tab.type(steady, "0")
+  wait(8s)
+  for control in ["Stop the clock", "Chimes", "Previous"] { tab.click(control) }
+  expect text_of(tab, "#story").starts_with("2 of 2 Pip turns round and rises at 8.8 kPa")
+  tab.click("Previous")
+  expect text_of(tab, "#story").starts_with("1 of 2 Pip leaves the top at 12.2 kPa")
+
+  tab.click("Play it again")
+  wait(2s)
+  expect diver_depths(tab)[0] > 20
+  wait(8s)
+  expect diver_depths(tab)[0] == 0 and text_of(tab, "#when") == "Now"
+  expect tab.is_visible("Carry on") and heard() == [784, 1047]
 }

@@ -119,6 +119,12 @@ pub fn slide_to(position: Size) {
   draw_exactly()
 }
 
+pub fn visit(side: Side) {
+  @timeline.visit(side)
+  if @timeline.visited_turn() is some(turn) and turn.diver() is some(name) { choose(name) }
+  draw_exactly()
+}
+
 pub fn toggle_replay() {
   @timeline.toggle_replay()
   draw_exactly()

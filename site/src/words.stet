@@ -1,8 +1,10 @@
 // The sentences that say what a team is doing, and why.
 import ./rules/bottle { Bottle }
+import ./rules/diver { Name }
 import ./rules/forecast { plight, sinking_squeeze }
 import ./rules/team { Team }
-import ./rules/water { Water }
+import ./rules/turning { Cause, Turn, Way }
+import ./rules/water { Water, kilopascal }
 
 fn names(team: Team) -> Text {
   labels = team.divers.map(diver => diver.name.label)
@@ -61,9 +63,76 @@ pub fn news(bottle: Bottle) -> Text? {
   if bottle.is_restored() { "The avenue is alight!" } else { none }
 }
 
+// `s` ends a verb.
+table Pronoun | their: Str | s: Str {
+  he          | "his"      | "s"
+  she         | "her"      | "s"
+  they        | "their"    | ""
+}
+
+table pronoun_of(name: Name) -> Pronoun {
+  :pip or :otto or :bruno => :he
+  :mabel or :juno         => :she
+}
+
+fn pronoun_for(team: Team) -> Pronoun {
+  if team.divers.size == 1 { pronoun_of(team.leader()) } else { :they }
+}
+
+// What happened at a turning point and why. `bottle` is as it was at that moment.
+pub fn story(turn: Turn, bottle: Bottle) -> Text {
+  match turn {
+    :sets_off(name, way, causes) => {
+      team = bottle.team_of(name)
+      who = pronoun_for(team)
+      why = causes.map(cause => because(cause, who)).join(" and ")
+      tenths = bottle.water.squeeze * 10 / kilopascal
+      is_by_squeeze = causes.has(:squeezing) or causes.has(:easing)
+      "{names(team)} {going(way, who)}"
+        + (if is_by_squeeze and tenths > 0 { " at {tenths / 10}.{tenths % 10} kPa" } else { "" })
+        + (if why.is_empty() { ". " } else { ", because {why}. " })
+        + weighing(team, bottle.water)
+    }
+    :catches(name, ornament) => "{name.label} catches the {ornament.label}, because {pronoun_of(name).their} empty hook came down to its ring. "
+      + weighing(bottle.team_of(name), bottle.water)
+    :lands(ornament) => "The {ornament.label} lands at home, and the {ornament.home.label} lights up. It was let go, and it has no bubble to hold it up."
+  }
+}
+
+fn going(way: Way, who: Pronoun) -> Text {
+  match way {
+    :from_top => "leave{who.s} the top"
+    :from_bottom => "leave{who.s} the bottom"
+    :round_down => "turn{who.s} round and sink{who.s}"
+    :round_up => "turn{who.s} round and rise{who.s}"
+  }
+}
+
+fn because(cause: Cause, who: Pronoun) -> Text {
+  bubble = if who == :they { "their bubbles" } else { "{who.their} bubble" }
+  match cause {
+    :squeezing => "the squeeze shrank {bubble}"
+    :easing => "less squeeze let {bubble} swell"
+    :warming => "warmth swelled {bubble}"
+    :cooling => "cooling shrank {bubble}"
+    :trimming => "trimming took away some of {who.their} air"
+    :letting_go => "letting go lightened {who.their} load"
+    :hooking => "hooking took a bubble deeper, where it shrank"
+    :unhooking => "unhooking took away a friend’s help"
+  }
+}
+
+fn weighing(team: Team, water: Water) -> Text {
+  who = pronoun_for(team)
+  (load, displaced) = (team.load(), team.displaced(water))
+  compared = if displaced > load { "more than" } else { "less than" }
+  subject = if who == :they { "Together they push" } else { "Now {who.name} pushes" }
+  "{subject} aside {milligrams(displaced)} of water, {compared} {who.their} load of {milligrams(load)}."
+}
+
 pub fn when(milliseconds_back: Int?) -> Text {
   back = milliseconds_back else return "Now"
-  "{(F64(back.ceil_div(100)) / 10.0).to_fixed(1)} seconds ago"
+  "{(F64(back.ceil_div(100)) / 10.0).to_fixed(1)} seconds back"
 }
 
 pub fn milligrams(weight: Int) -> Text { "{weight.with_commas()} mg" }

@@ -69,3 +69,26 @@ test "in a chain that's anchored, it's the lowest diver who has to let go" {
   bottle.let_go(:park)
   expect news(bottle) is none
 }
+
+test "a chain's story is told of them all, with their load and their water added up" {
+  var bottle = Bottle()
+  bottle.hook(:post_office, :inn)
+  bottle.move(:inn, :belfry)
+  hold(edit bottle, squeezed, 15s)
+
+  // Their bubbles, at 63 and 77 cm, are 609 and 878, and their glass is 1,400.
+  figures = "Together they push aside 2,887 mg of water, less than their load of 3,950 mg."
+  expect story(:catches(:mabel, :postbox), bottle)
+    == "Mabel catches the postbox, because her empty hook came down to its ring. {figures}"
+  expect story(:sets_off(:pip, :round_down, [:cooling, :squeezing]), bottle)
+    == "Pip and Mabel turn round and sink at 60.0 kPa, because cooling shrank their bubbles and the squeeze shrank their bubbles. {figures}"
+}
+
+test "a story only mentions the squeeze if that was a cause" {
+  var bottle = Bottle()
+  hold(edit bottle, squeezed, 15s)
+  for cause in Cause.all {
+    told = story(:sets_off(:juno, each(Way.from_top, Way.round_up), [cause]), bottle)
+    expect (told.contains("squeez") or told.contains("kPa")) == (cause is :squeezing | :easing)
+  }
+}

@@ -12,3 +12,14 @@ p { color: var(--faint); font-size: 0.93rem; text-align: center }
 
 .steps { display: flex; gap: 6px }
 .steps button { flex: auto }
+.replay { min-width: 8.5em }
+
+/* The marks stand above the track, which the thumb's middle travels all but 8px of at each end. */
+.marks { grid-column: span 2; position: relative; height: 10px; margin: 2px 8px -4px; pointer-events: none }
+.mark { position: absolute; bottom: 0; width: 3px; height: 7px; margin-left: -1.5px; border-radius: 2px; background: var(--tint, var(--cream)) }
+.mark.visited { z-index: 1; height: 12px; box-shadow: 0 0 0 1px var(--cream) }
+
+/* There's room for most stories, so that what's below keeps still. */
+#story { min-height: 4lh; padding-inline: 4px; line-height: 1.35; text-align: start }
+#story small { color: var(--gold); font-weight: 700; white-space: nowrap }
+#story span { color: var(--cream) }

@@ -1,6 +1,8 @@
 // The controls for the water's time.
 import icons { Icon }
 import ../play
+import ../rules/bottle { Side }
+import ../rules/history { Mark }
 import ../rules/timeline { Look }
 import ../words
 
@@ -20,27 +22,62 @@ pub view ClockPanel() {
       if play.timeline.last_position() == 0 {
         <p id="nothing-yet">"There’s nothing to look back on yet."</p>
       } else {
-        <Slider look={look}/>
-        <div class="steps">
-          <button on.click={play.toggle_replay()}>
-            <Icon name={if play.is_replaying { icons.pause } else { icons.rotate_ccw }}/>
-            if play.is_replaying { "Pause" } else { "Play it again" }
-          </button>
-        </div>
+        <LookingBack look={look}/>
       }
     }
   </section>
 }
 
-view Slider(look: Look) {
+view LookingBack(look: Look) {
+  live marks = play.timeline.history.marks()
+
+  <Slider look={look} marks={@marks}/>
+  <div class="steps">
+    <Visit side={:left}>"Previous"</Visit>
+    <button class="replay" on.click={play.toggle_replay()}>
+      <Icon name={if play.is_replaying { icons.pause } else { icons.rotate_ccw }}/>
+      if play.is_replaying { "Pause" } else { "Play it again" }
+    </button>
+    <Visit side={:right}>"Next"</Visit>
+  </div>
+  <p id="story" role="status">
+    if look.visited is some(visited) {
+      <small>"{visited + 1} of {@marks.size}"</small>
+      " " <span>{words.story(@marks[visited].turn, play.bottle)}</span>
+    } else if @marks.is_empty() {
+      "There are no turning points to visit."
+    } else {
+      "The slider marks {@marks.size.with_noun("turning point", "turning points")}. Previous and Next tell what happened, and why."
+    }
+  </p>
+}
+
+view Visit(side: Side, children: view()) {
+  <button disabled={play.timeline.next_mark(side) is none} on.click={play.visit(side)}>
+    children()
+  </button>
+}
+
+view Slider(look: Look, marks: List<Mark>) {
+  live last = play.timeline.last_position()
+
   <div class="slider" class.past={play.time_back is not none}>
     <label for="moment">"Look back"</label>
     <span id="when">{words.when(play.time_back)}</span>
+    <div class="marks" aria-hidden="true">
+      for i, mark in marks key i {
+        <span
+          class="mark tint-{mark.turn.diver()?.name else "none"}"
+          class.visited={look.visited == i}
+          style.left="{F64(mark.position) * 100.0 / F64(@last)}%"
+        ></span>
+      }
+    </div>
     <input
       id="moment"
       type="range"
       min="0"
-      max={play.timeline.last_position()}
+      max={@last}
       aria-valuetext={words.when(play.time_back)}
       value={look.position}
       on.input={play.slide_to(value)}

@@ -154,7 +154,7 @@ test "a stopped dive outlasts a minute of meddling, and carries on from the pres
   slide_to_start(tab)
   expect diver_depths(tab)[0] == 0
   expect text_of(tab, "#label, #when, #squeeze")
-    == "The past: 3.0 seconds ago | 3.0 seconds ago | 0 kPa"
+    == "The past: 3.0 seconds back | 3.0 seconds back | 0 kPa"
   tab.click("Carry on")
   expect diver_depths(tab)[0] == 26
   wait(4s)
@@ -195,9 +195,9 @@ test "a flood or a fresh start empties the past and runs the clock, unless it's 
   tab = first_dive()
   tab.click("Slow motion")
   tab.click("Stop the clock")
-  tab.type("Look back", "100")
+  tab.type("Look back", "102")
   moment = (text_of(tab, "#when, #squeeze"), diver_depths(tab))
-  expect moment.0.ends_with("seconds ago | 40 kPa")
+  expect moment.0.ends_with("seconds back | 40 kPa")
   for step in steps[..steps.size - 1] { tab.click(step) }
   tab.click("Cancel")
   wait(1s)
@@ -218,19 +218,19 @@ test "a replay runs from the chosen moment at either speed, and stays stopped at
   tab.click("Stop the clock")
   present = diver_depths(tab)
 
-  // At five frames a second, the snapshots are 40 ms apart.
-  tab.type("Look back", "25")
+  // At five frames a second, the snapshots are 40 ms apart at most, so this is 1.08 seconds in.
+  tab.type("Look back", "27")
   tab.click("Play it again")
   wait(1s)
-  expect text_of(tab, "#when, #squeeze") == "3.0 seconds ago | 20 kPa"
+  expect text_of(tab, "#when, #squeeze") == "3.0 seconds back | 20 kPa"
   tab.click("Slow motion")
   wait(4s)
-  expect text_of(tab, "#when, #squeeze") == "2.0 seconds ago | 30 kPa"
+  expect text_of(tab, "#when, #squeeze") == "2.0 seconds back | 30 kPa"
   expect 20 < diver_depths(tab)[0] < 30
 
   tab.click("Pause")
   wait(4s)
-  expect text_of(tab, "#when") == "2.0 seconds ago"
+  expect text_of(tab, "#when") == "2.0 seconds back"
   tab.click("Play it again")
   wait(20s)
   expect text_of(tab, "#label, #when, #squeeze") == "The clock is stopped | Now | 50 kPa"
@@ -262,4 +262,77 @@ test "a replay isn't saved, discovers nothing and doesn't run the hovering clock
     () => wait(30s),
   )
   expect text_of(tab, "#when") == "Now"
+}
+
+fn chosen(tab: BrowserTab) -> Text { text_of(tab, ".inspector [aria-selected=true]") }
+fn story(tab: BrowserTab) -> Text { text_of(tab, "#story span") }
+
+test "five minutes after the first dive, its thirteen turning points can be visited both ways" {
+  set_time_limit(120s)
+  tab = first_dive()
+  wait(5m)
+  tab.click("Bruno")
+  tab.click("Stop the clock")
+  expect tab.count(css(".mark")) == 13 and tab.is_disabled("Next")
+
+  slide_to_start(tab)
+  expect tab.is_disabled("Previous")
+  tab.click("Next")
+  expect story(tab)
+    == "Pip leaves the top at 12.2 kPa, because the squeeze shrank his bubble. Now he pushes aside 1,499 mg of water, less than his load of 1,500 mg."
+  expect text_of(tab, "#story small, #load, #displaced") == "1 of 13 | 1,500 mg | 1,499 mg"
+  expect tab.texts(css(".whereabouts")).all(place => place.starts_with("By the"))
+
+  // Mabel and Otto leave the bottom in the same step.
+  expected = [
+    "Pip leaves the top at 12.2 kPa",
+    "Mabel leaves the top at 22.4 kPa",
+    "Otto leaves the top at 31.6 kPa",
+    "Juno leaves the top at 40.6 kPa",
+    "Bruno leaves the top at 50.8 kPa",
+    "Mabel catches the cat",
+    "Otto catches the lantern",
+    "Juno catches the postbox",
+    "Bruno catches the bell",
+    "Mabel leaves the bottom at 4.8 kPa",
+    "Otto leaves the bottom at 4.8 kPa",
+    "Juno leaves the bottom at 4.0 kPa",
+    "Pip leaves the bottom at 3.2 kPa",
+  ]
+  for i, opening in expected {
+    if i > 0 { tab.click("Next") }
+    expect story(tab).cut(',').0 == opening and chosen(tab) == opening.cut(' ').0
+    if opening.ends_with("kPa") {
+      expect opening.contains(" {text_of(tab, "#squeeze").cut(' ').0}.")
+    }
+  }
+
+  expect tab.is_disabled("Next")
+  for opening in expected[..12].reversed() {
+    tab.click("Previous")
+    expect story(tab).cut(',').0 == opening
+  }
+
+  expect tab.is_disabled("Previous")
+}
+
+test "a landing at home is a turning point, which chooses nobody" {
+  tab = inn_lit()
+  tab.click("Juno")
+  tab.click("Stop the clock")
+  tab.click("Previous")
+  expect text_of(tab, "#story")
+    == "14 of 14 The lantern lands at home, and the inn lights up. It was let go, and it has no bubble to hold it up."
+  expect chosen(tab) == "Juno" and text_of(tab, ".building.lit") == "inn"
+}
+
+test "when Bruno is warmed home, the last turning point says that warmth did it" {
+  tab = first_dive()
+  tab.click("Warm the water")
+  wait(15s)
+  tab.click("Stop the clock")
+  tab.click("Previous")
+  expect story(tab)
+    == "Bruno leaves the bottom, because warmth swelled his bubble. Now he pushes aside 4,451 mg of water, more than his load of 4,450 mg."
+  expect text_of(tab, "#squeeze, #load, #displaced") == "0 kPa | 4,450 mg | 4,451 mg"
 }

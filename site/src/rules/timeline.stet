@@ -1,9 +1,9 @@
 // The bottle, its clock and its past. The page can only reach the bottle through this.
 import ./avenue { Building }
-import ./bottle { Bottle }
+import ./bottle { Bottle, Side }
 import ./diver { Name, Trim }
 import ./history { History }
-import ./turning { Spotter }
+import ./turning { Spotter, Turn }
 import ./water { Step, Water }
 
 pub type Handling =
@@ -14,8 +14,9 @@ pub type Handling =
   | let_go(Building)
 
 // `position` says which of the history's snapshots is being looked at. During a replay,
-// `played` is the time since that one.
-pub data Look { position: Size, played: Size? = none }
+// `played` is the time since that one. During a visit, `visited` says which of the history's marks
+// it's for, since several may share a snapshot.
+pub data Look { position: Size, played: Size? = none, visited: Size? = none }
 
 // There's a look just while the clock is stopped.
 pub type Timeline {
@@ -107,4 +108,25 @@ pub fn Timeline.replay(edit self, step: Step) {
   }
 
   @look = if position < @last_position() { Look { position, played } } else { Look { position } }
+}
+
+pub fn Timeline.visited_turn(self) -> Turn? { @history.marks()[try @look?.visited].turn }
+
+// Which of the history's marks is next on one side. One that the slider has come to rest on hasn't
+// been visited, so it's on both sides, except that nothing comes after the present.
+pub fn Timeline.next_mark(self, side: Side) -> Size? {
+  look = try @look
+  marks = @history.marks()
+  match (look.visited, side) {
+    (some(visited), :left) => if visited > 0 { visited - 1 } else { none }
+    (some(visited), :right) => if visited + 1 < marks.size { visited + 1 } else { none }
+    (none, :left) => marks.find_last_where(mark => mark.position <= look.position)
+    (none, :right) if look.position == @last_position() => none
+    (none, :right) => marks.find_where(mark => mark.position >= look.position)
+  }
+}
+
+pub fn Timeline.visit(edit self, side: Side) {
+  visited = @next_mark(side) else return
+  @look = Look { position: @history.marks()[visited].position, visited }
 }
