@@ -1,6 +1,6 @@
 // Presses in the picture. One on a diver chooses it and may drag it, a tap on its cargo drops that,
-// and a press on anything but a floating team squeezes the bottle.
-import ./picture/aim { Drop, Handle, drop_at, handle_at }
+// and one on a name only chooses. A press on anything else but a floating team squeezes the bottle.
+import ./picture/aim { Drop, Handle, drop_at, handle_at, name_at }
 import ./picture/layout { Point }
 import ./play
 
@@ -48,6 +48,11 @@ fn point_of(event: PointerEvent) -> Point {
 pub fn begin(event: PointerEvent) {
   if event.button != 0 { return }
   start = point_of(event)
+  if name_at(play.bottle, start) is some(name) {
+    play.choose(name)
+    return
+  }
+
   handle = handle_at(play.bottle, play.motion, start) else {
     play.grip(:pointer(event.id))
     return

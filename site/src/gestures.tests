@@ -230,7 +230,9 @@ test "while the clock is stopped a tap chooses a diver, and any other press is r
   tab = first_dive()
   before = tab.stored(:local, "bottle")
   tab.press("p")
-  for (point, verdict) in [((400.0, 690.0), "Bruno is stuck."), ((280.0, 230.0), "Otto is floating.")] {
+  for (point, verdict) in [
+    ((400.0, 690.0), "Bruno is stuck."), ((280.0, 230.0), "Otto is floating."),
+  ] {
     drag(tab, point, point)
     tab.pointer_up()
     expect text_of(tab, "#verdict b") == verdict and not tab.is_visible(refusal)
@@ -261,4 +263,24 @@ test "while the clock is stopped a tap chooses a diver, and any other press is r
     expect tab.stored(:local, "bottle") == before
     tab.press("p")
   }
+}
+
+test "a press on a name chooses that diver, even one that's down, and doesn't squeeze" {
+  set_time_limit(120s)
+  tab = first_dive()
+  for name in ["Bruno", "Otto"] {
+    tab.hover(css(".name-tag", text: name))
+    tab.pointer_down()
+    expect text_of(tab, "#verdict b").starts_with(name) and not is_held(tab)
+    tab.pointer_up()
+  }
+
+  // The park's lane is empty, so there's no name over it.
+  drag(tab, (460.0, 172.0), (460.0, 172.0))
+  expect is_held(tab)
+  tab.pointer_up()
+
+  tab.press("p")
+  tab.tap(css(".name-tag", text: "Juno"))
+  expect text_of(tab, "#verdict b") == "Juno is floating." and not tab.is_visible(refusal)
 }

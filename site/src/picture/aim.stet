@@ -4,7 +4,7 @@ import ../rules/bottle { Bottle }
 import ../rules/diver { Name }
 import ../rules/team { diver_height, ornament_height }
 import ../rules/water { street_depth }
-import ./layout { Point, depth_y, lane_at, lane_width, length }
+import ./layout { Point, depth_y, lane_at, lane_width, lane_x, length, surface_y }
 import ./motion { Motion, Pose }
 
 // An ornament on a hook is a handle for its diver.
@@ -28,6 +28,16 @@ pub fn handle_at(bottle: Bottle, motion: Motion, point: Point) -> Handle? {
 // Everything counts as a whole lane wide, for the sake of small fingers.
 fn covers(pose: Pose, height: Int, point: Point) -> Bool {
   (point.x - pose.x).abs() <= lane_width / 2.0 and pose.y <= point.y <= pose.y + length(height)
+}
+
+// The names stand between the bottle's label and the water.
+const name_height = 34.0
+
+pub fn name_at(bottle: Bottle, point: Point) -> Name? {
+  building = try lane_at(point.x)
+  is_over_lane = (point.x - lane_x(building)).abs() <= lane_width / 2.0
+  if not (is_over_lane and surface_y - name_height <= point.y < surface_y) { return none }
+  bottle.team_over(building)?.leader()
 }
 
 pub data Drop { building: Building, is_hooking: Bool }
