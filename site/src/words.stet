@@ -41,9 +41,10 @@ pub fn reason(team: Team, water: Water) -> Text {
 
 // The squeeze is the one that would send a team down from the top. Lower down, less may do.
 pub fn sinking_point(team: Team, water: Water) -> Text {
+  sinks = if team.is_at_top() { "Sinks" } else { "At the top, sinks" }
   match sinking_squeeze(team, water) {
-    some(0) => "Sinks with no squeeze"
-    some(squeeze) => "Sinks at {squeeze} kPa"
+    some(0) => "{sinks} with no squeeze"
+    some(squeeze) => "{sinks} at {squeeze} kPa"
     none if team.is_at_top() => "Too warm to sink"
     none => "Would float at the top"
   }

@@ -33,11 +33,12 @@ test "a diver who's stuck is told to warm the water, whether or not it's being s
 
 fn expect_true_sinking_point(team: Team, temperature: Temperature) {
   said = sinking_point(team, Water { temperature })
+  expect said.contains("the top") == not team.is_at_top()
   if said.words().list().filter_map(word => word.to_int()).first() is some(kilopascals) {
     expect team.lift(Water { squeeze: kilopascals * 1000, temperature }) < 0
   }
 
-  if said == "Sinks with no squeeze" { expect team.lift(Water { temperature }) < 0 }
+  if said.ends_with("with no squeeze") { expect team.lift(Water { temperature }) < 0 }
   if said == "Too warm to sink" {
     expect team.lift(Water { squeeze: 60_000, temperature }) >= 0
   }

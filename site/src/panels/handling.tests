@@ -43,6 +43,12 @@ test "a diver that warmth can't hold up at its depth isn't called too warm to si
   expect text_of(tab, "#verdict b, #sinks-at") == "Pip is on the bottom. | Would float at the top"
 }
 
+test "a diver that's stuck below is told that its figure is for the top" {
+  tab = first_dive()
+  tab.click("Bruno")
+  expect text_of(tab, "#verdict b, #sinks-at") == "Bruno is stuck. | At the top, sinks at 4 kPa"
+}
+
 test "the inn lights up once its lantern has landed there" {
   tab = first_dive()
   tab.click("Otto")
@@ -89,7 +95,8 @@ test "a diver that's anchored by the horse gets free by letting go" {
   tab.click("Bruno")
   tab.click("Move right")
   squeeze_for(tab, 15s)
-  expect text_of(tab, "#verdict b, #sinks-at") == "Bruno is anchored. | Sinks with no squeeze"
+  expect text_of(tab, "#verdict b, #sinks-at")
+    == "Bruno is anchored. | At the top, sinks with no squeeze"
   expect text_of(tab, "#label") == "Bruno has to let go"
   tab.click("Let go of the horse")
   wait(10s)
