@@ -1,7 +1,7 @@
 svg { display: block; width: 100%; border-radius: 10px; background: linear-gradient(#15506f, #112f55) }
 
 .float-line path { stroke: var(--gold); stroke-width: 0.9; stroke-dasharray: 2 1.4 }
-.float-line text { fill: var(--gold); font-size: 8px; text-anchor: middle }
+.float-line text { fill: var(--gold); font-size: 7.5px; text-anchor: middle }
 
 .stand, .beam { fill: none; stroke: #b9854a; stroke-width: 5; stroke-linecap: round }
 .beam { stroke: #e5b36a; stroke-width: 4 }

@@ -16,7 +16,7 @@ pub view Closeup(name: Name, team: Team, water: Water) {
   live bubble = team.bubble_of(name, water)
 
   <svg viewBox="0 0 340 140" role="img" aria-label="{name.label}, and a pair of scales">
-    <g transform="translate(48 8) scale(1.45)">
+    <g transform="translate(41 8) scale(1.45)">
       <Figure name={name} bubble={@bubble} is_sinking={team.lift(water) < 0}/>
       <FloatLine name={name} needed={@bubble - team.lift(water)}/>
     </g>
@@ -38,9 +38,8 @@ pub view Closeup(name: Name, team: Team, water: Water) {
 view FloatLine(name: Name, needed: Int) {
   if water_line(name, needed) is some(y) {
     <g class="float-line" transform={translate(0.0, y)}>
-      <path d="M-21 0 H38"/>
-      <text x="38" y="-3">"sinks"</text>
-      <text x="38" y="8">"floats"</text>
+      <path d="M-21 0 H60"/>
+      <text x="43" y="-11">"air needed " <tspan x="43" dy="8">"to float"</tspan></text>
     </g>
   }
 }

@@ -38,6 +38,7 @@ test "cargo adds to the load, and moves the line that the air has to reach" {
   tab = open_bottle()
   tab.click("Bruno")
   expect tab.attribute(css(".float-line"), "transform") == "translate(0.0 50.5)"
+  expect text_of(tab, ".float-line text") == "air needed to float"
   squeeze_for(tab, 15s)
   wait(3s)
   expect figures(tab) == "Air at 77 cm | 2.93 ml | 4,450 mg | 4,331 mg"

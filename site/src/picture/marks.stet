@@ -61,7 +61,15 @@ fn label_text() -> Text? {
 // The label on the bottle's shoulder says whatever matters most just now.
 pub view Label() {
   if label_text() is some(text) {
-    <rect class="plaque" class.past={play.time_back is not none} x="202" y="126" width="216" height="30" rx="15"/>
+    <rect
+      class="plaque"
+      class.past={play.time_back is not none}
+      x="202"
+      y="126"
+      width="216"
+      height="30"
+      rx="15"
+    />
     <text id="label" x="310" y="146">{text}</text>
   }
 }

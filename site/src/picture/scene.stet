@@ -3,6 +3,7 @@ import ../gestures
 import ../play
 import ../rules/avenue { Building, Ornament }
 import ../rules/diver { Name }
+import ../rules/water { centimeter }
 import ../words
 import ./effects { Celebration }
 import ./figure { Figure }
@@ -12,13 +13,18 @@ import ./street { Street }
 import ./trinket { Trinket }
 import ./vessel { Vessel }
 
+// A hook that's deeper than this is among the buildings.
+const eaves_depth = 75 * centimeter
+
 pub view Scene() {
   live lit = Building.all.filter(building => play.bottle.is_lit(building))
+  live visited = Building.all.filter(building => {
+    play.bottle.team_over(building) is some(team) and team.hook_depth() > eaves_depth
+  })
 
   <svg
     id="scene"
     class.stopped={play.is_stopped}
-    class.past={play.time_back is not none}
     viewBox="0 0 {layout.width} {layout.height}"
     role="img"
     aria-label="A tall bottle with five glass divers in it"
@@ -32,15 +38,21 @@ pub view Scene() {
       <stop offset="0.3" stop-color="#fff" stop-opacity="0.35"/>
       <stop offset="1" stop-color="#fff" stop-opacity="0"/>
     </radialGradient>
+    <radialGradient id="backdrop">
+      <stop offset="0.55" stop-color="#071a38" stop-opacity="0.8"/>
+      <stop offset="1" stop-color="#071a38" stop-opacity="0"/>
+    </radialGradient>
     <radialGradient id="shade">
       <stop offset="0.5" stop-color="#0b2448" stop-opacity="0.55"/>
       <stop offset="1" stop-color="#0b2448" stop-opacity="0"/>
     </radialGradient>
-    <Vessel water={play.bottle.water}>
-      <Street lit={@lit}/>
-      for building in @lit { <Doorstep building={building}/> }
-      if play.bottle.is_restored() { <Celebration/> }
-    </Vessel>
+    <g class.past={play.time_back is not none}>
+      <Vessel water={play.bottle.water}>
+        <Street lit={@lit} visited={@visited}/>
+        for building in @lit { <Doorstep building={building}/> }
+        if play.bottle.is_restored() { <Celebration/> }
+      </Vessel>
+    </g>
     for ornament in Ornament.all { <Treasure ornament={ornament}/> }
     for name in Name.all { <Swimmer name={name}/> }
     for team in play.bottle.teams() key team.leader() {
@@ -75,6 +87,7 @@ view Swimmer(name: Name) {
   live team = play.bottle.team_of(name)
 
   <g id="diver-{name.name}" class="handle" transform={translate(@pose.x, @pose.y)}>
+    if @team.hook_depth() > eaves_depth { <ellipse fill="url(#backdrop)" cy="42" rx="34" ry="60"/> }
     if name == play.chosen { <ellipse fill="url(#spotlight)" cy="42" rx="42" ry="62"/> }
     <Figure
       name={name}

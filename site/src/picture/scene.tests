@@ -5,7 +5,7 @@ with test_tabs
 
 test "the ruler uses the scale that the divers are drawn at" {
   tab = open_bottle()
-  for centimeters in [20, 80, 100] {
+  for centimeters in [0, 20, 40, 60, 80, 100] {
     y = tab.attribute(css(".ruler text", text: "{centimeters} cm"), "y") else ""
 
     // The surface is at 190, a centimeter is 6 units, and a label sits 4.5 below its mark.
@@ -56,4 +56,17 @@ test "there's no line for too deep when a diver would sink from any depth" {
   tab.click("Move right")
   squeeze_for(tab, 15s)
   expect text_of(tab, "#verdict b") == "Bruno is anchored." and tab.count(css(".no-return")) == 0
+}
+
+test "no hand covers a mark of the ruler, and no sign is behind a diver on the street" {
+  set_time_limit(120s)
+  tab = open_bottle()
+  tab.type(steady, "25")
+  wait(15s)
+  expect text_of(tab, ".building.visited") == "inn | post office"
+  for (one, other) in [(".ruler text", ".palm, .finger, .cuff"), (".sign", "#scene .figure")] {
+    for box in tab.bounding_boxes(css(one)) {
+      expect not tab.bounding_boxes(css(other)).any(near => near.overlaps(box))
+    }
+  }
 }

@@ -5,7 +5,8 @@ import ./trinket { Trinket }
 
 const doorstep_y = 774.0
 
-pub view Street(lit: List<Building>) {
+// `visited` are the buildings that have a team in front of them.
+pub view Street(lit: List<Building>, visited: List<Building>) {
   <radialGradient id="lamplight">
     <stop offset="0" stop-color="#ffd66b" stop-opacity="0.55"/>
     <stop offset="1" stop-color="#ffd66b" stop-opacity="0"/>
@@ -30,7 +31,7 @@ pub view Street(lit: List<Building>) {
   <path class="cobbles" d="M104 779 H520 M114 785 H520 M108 791 H520"/>
   <rect class="curb" x="100" y="796" width="420" height="44"/>
   for building in Building.all {
-    <Frontage building={building} is_lit={lit.has(building)}/>
+    <Frontage building={building} is_lit={lit.has(building)} is_visited={visited.has(building)}/>
   }
   for x in [124, 188, 372, 434, 497] {
     <g transform={translate(F64(x), 792.0)}>
@@ -43,10 +44,11 @@ pub view Street(lit: List<Building>) {
   }
 }
 
-view Frontage(building: Building, is_lit: Bool) {
+view Frontage(building: Building, is_lit: Bool, is_visited: Bool) {
   <g
     class="building {building.name}"
     class.lit={is_lit}
+    class.visited={is_visited}
     transform={translate(lane_x(building), doorstep_y)}
   >
     match building {
@@ -58,8 +60,9 @@ view Frontage(building: Building, is_lit: Bool) {
       :park => <Park/>
     }
     if building.ornament() is some(ornament) {
-      <circle class="sign" cy="-66" r="14"/>
-      <g transform="translate(0 -79) scale(0.4)"><Trinket ornament={ornament} has_ring={false}/></g>
+      // It's high enough to clear the head of a diver who's standing on an ornament.
+      <circle class="sign" cy="-144" r="14"/>
+      <g transform="translate(0 -157) scale(0.4)"><Trinket ornament={ornament} has_ring={false}/></g>
     }
     <text y="40">{building.label}</text>
   </g>

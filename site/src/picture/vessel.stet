@@ -80,10 +80,9 @@ view Paints() {
   </defs>
 }
 
-// The middle marks are left out, since the hands would cover them.
 view Ruler() {
   <g class="ruler">
-    for centimeters in [0, 20, 80, 100] {
+    for centimeters in 0..=100 by 20 {
       y = depth_y(centimeters * centimeter)
       <path d="M{right_wall + 5.0} {y} h7"/>
       <text x={right_wall + 17.0} y={y + 4.5}>"{centimeters} cm"</text>
@@ -106,12 +105,13 @@ view Warmer(warmth: F64) {
   <path class="vents lit" opacity={warmth.to_fixed(2)} d="M140 857 H484"/>
 }
 
-// The hands wait just clear of the bottle, and close on it with the first of the squeeze.
+// The hands wait just clear of the bottle, and close on it with the first of the squeeze. They fit
+// between two of the ruler's marks.
 view Hands(water: Water) {
   live reach = dent(water) - max(0.0, 12.0 - dent(water) * 12.0) - 2.0
 
-  <g transform={translate(left_wall + @reach, 470.0)}><Hand/></g>
-  <g transform="{translate(right_wall - @reach, 470.0)} scale(-1 1)"><Hand/></g>
+  <g transform="{translate(left_wall + @reach, 486.0)} scale(0.62)"><Hand/></g>
+  <g transform="{translate(right_wall - @reach, 486.0)} scale(-0.62 0.62)"><Hand/></g>
 }
 
 view Hand() {

@@ -48,8 +48,8 @@ pub fn History.record(edit self, bottle: Bottle, step: Step, spotted: [Turn]) {
   }
 
   time = @newest().time + step
-  turns = (homecomings(@newest().bottle, bottle) + spotted)
-    .sorted_by(turn => Int(turn.building(bottle)))
+  turns =
+    (homecomings(@newest().bottle, bottle) + spotted).sorted_by(turn => Int(turn.building(bottle)))
   count = @snapshots.size
   if not @is_newest_kept and count > 1 and time - @snapshots[count - 2].time <= widest_gap {
     @snapshots.truncate(count - 1)
