@@ -47,7 +47,8 @@ body { background: var(--night); color: var(--cream) }
 /* A small screen has only its title to spare, which is room for the newest notice. */
 @media (max-width: 1099px), (max-height: 675px) {
   .toasts { --toasts-inset: 2px auto auto 1rem }
-  .toast { margin-top: 0 }
+  .toast { margin-top: 0; gap: 6px; padding-block: 4px; min-height: 40px }
+  .toast kbd { display: none }
   .toast ~ .toast { display: none }
 }
 

@@ -21,6 +21,16 @@ header p { margin: 4px 0 0; color: var(--faint) }
 .story { grid-area: story }
 .bench, .story { display: grid; gap: 12px; align-content: start }
 
+/* A stopped clock's card is tall. The list shows the chosen moment, so it stays in view, and the
+   tagline makes room on a laptop. */
+@media (min-width: 1100px) {
+  .story.stopped > :global(.guide) { order: 1 }
+}
+
+@media (min-width: 1100px) and (max-height: 820px) {
+  header p { display: none }
+}
+
 /* With less room, the five cards go in one column beside the bottle. */
 @media (max-width: 1099px) {
   main { grid-template: "stage title" "stage time" "stage ." "stage ." "stage ." "stage ." / minmax(0, auto) 360px; align-content: start; padding-inline: 12px }
@@ -29,11 +39,13 @@ header p { margin: 4px 0 0; color: var(--faint) }
   .story > :global(:last-child) { order: 2 }
 }
 
-/* On a phone they go below it, and the bottle leaves room for the clock and its two buttons. */
+/* On a phone they go below it, and the bottle leaves room for the scales and a stopped clock. */
 @media (max-width: 639px) {
   main { display: flex; flex-direction: column; justify-content: start; gap: 10px; overflow-x: clip; padding: 8px }
   h1 { font-size: 1.7rem; text-align: center }
   header p { display: none }
-  .stage { position: relative; top: 0; display: flex; justify-content: center; width: 100% }
-  .frame { flex: none; width: min(112vw, (100svh - 205px) * 620 / 900); min-width: 260px; max-width: none; margin: 0 }
+
+  /* The picture's empty edges hang outside the space that's left for it. */
+  .stage { --glance-width: 30vw; position: relative; top: 0; display: flex; justify-content: center; width: 100%; padding-right: var(--glance-width) }
+  .frame { flex: none; width: min(82vw, (100svh - 305px) * 620 / 900); min-width: min(82vw, 280px); max-width: none; margin: 0 0 0 -5vw }
 }

@@ -5,6 +5,7 @@ import ./chimes { Speaker, WebAudio }
 import ./keys
 import ./logbook
 import ./panels/clock { ClockPanel }
+import ./panels/closeup { Glance }
 import ./panels/controls { Controls }
 import ./panels/guide { Guide }
 import ./panels/inspector { Inspector }
@@ -27,10 +28,14 @@ view Page() {
       <h1>"Divers " <i>"in a"</i> " Bottle"</h1>
       <p>"Five glass divers, one sunken avenue, and the reason things float."</p>
     </header>
-    <div class="stage"><div class="frame"><Scene/></div><Toolbar/></div>
+    <div class="stage">
+      <div class="frame"><Scene/></div>
+      <Toolbar/>
+      <Glance name={play.chosen} team={play.bottle.team_of(play.chosen)} water={play.bottle.water}/>
+    </div>
     <div class="time"><ClockPanel/></div>
     <div class="bench"><Controls/><Inspector/></div>
-    <div class="story"><Guide/><Salvage/></div>
+    <div class="story" class.stopped={play.is_stopped}><Guide/><Salvage/></div>
     <toasts.ToastList/>
     <dialog.ConfirmDialog/>
     <tooltips.Tooltips/>

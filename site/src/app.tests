@@ -187,6 +187,28 @@ test "the page fits a phone, a tablet and a laptop, with the bottle and its butt
   }
 }
 
+test "the bottle, the scales and all the clock's controls are in view together" {
+  set_time_limit(120s)
+  (width, height, scales) = each((390, 800, ".glance"), (1366, 768, ".inspector svg:has(.beam)"))
+  tab = first_dive()
+  tab.resize(width, height)
+  for control in ["Slow motion", "Stop the clock", "Previous", "Previous"] { tab.tap(control) }
+  expect text_of(tab, "#story").starts_with("12 of 13 Juno")
+  expect not tab.overflows_horizontally(css("html, .panel"))
+  boxes = tab.bounding_boxes(css(".glass, {scales}, .clock"))
+  expect boxes.size == 3 and tab.bounding_box(css("h1")).y >= 0.0
+  for box in boxes {
+    expect box.x >= 0.0 and box.x + box.width <= F64(width) and box.y + box.height <= F64(height)
+    expect boxes.count(other => other.overlaps(box)) == 1
+  }
+
+  if width == 390 {
+    expect text_of(tab, ".glance :is(b, dd)") == "Juno is rising. | 3,450 mg | 3,462 mg | 4 kPa"
+  } else {
+    expect not tab.is_visible(css(".glance"))
+  }
+}
+
 test "on a phone, the first discoveries don't cover the button that warms the water" {
   set_time_limit(120s)
   tab = open_bottle()

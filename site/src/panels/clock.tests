@@ -336,3 +336,25 @@ test "when Bruno is warmed home, the last turning point says that warmth did it"
     == "Bruno leaves the bottom, because warmth swelled his bubble. Now he pushes aside 4,451 mg of water, more than his load of 4,450 mg."
   expect text_of(tab, "#squeeze, #load, #displaced") == "0 kPa | 4,450 mg | 4,451 mg"
 }
+
+test "the past can be reached by keys alone" {
+  set_time_limit(120s)
+  tab = open_bottle()
+  wait(1s)
+  tab.type(steady, "60")
+  wait(2s)
+  tab.press("p")
+  tab.focus("Slow motion")
+  tab.press("tab")
+  expect tab.is_focused("Look back")
+  tab.press("left")
+  expect text_of(tab, "#when, #squeeze") == "0.1 seconds back | 19 kPa"
+  tab.press("home")
+  expect text_of(tab, "#when, #squeeze") == "2.0 seconds back | 0 kPa"
+
+  // Previous is disabled, so two tabs reach Next.
+  for key in ["tab", "tab", "enter"] { tab.press(key) }
+  expect story(tab).starts_with("Pip leaves the top")
+  tab.press("p")
+  expect text_of(tab, "#squeeze") == "20 kPa" and tab.is_visible("Stop the clock")
+}

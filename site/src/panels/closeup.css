@@ -16,3 +16,13 @@ dl div { display: flex; flex-direction: column-reverse; justify-content: flex-en
 dl div:nth-child(2) { padding-left: 26% }
 dt { color: var(--faint); font-size: 0.8rem; font-weight: 400; white-space: nowrap }
 dd { margin: 0; color: var(--cream); font-weight: 700; font-variant-numeric: tabular-nums; white-space: nowrap }
+
+.glance { display: none }
+
+@media (max-width: 639px) {
+  .glance { position: absolute; top: 44px; right: 0; display: grid; gap: 6px; width: var(--glance-width); text-align: center }
+  .glance > b { display: grid; align-content: end; min-height: 2lh; color: var(--tint); font-size: 0.9rem; line-height: 1.2 }
+  .glance dl { grid-template-columns: 1fr; gap: 6px; margin: 0 }
+  .glance dl div { padding: 0 }
+  .glance dt { white-space: normal }
+}

@@ -11,3 +11,7 @@ text { font-size: 13px; font-weight: 700; text-anchor: middle }
 .plaque.past { fill: var(--gold) }
 #label { fill: var(--night); font-size: 15px }
 .outline { opacity: 0.75; cursor: grabbing }
+
+@media (max-width: 639px) {
+  .name-tag, .no-return text { font-size: 16px }
+}

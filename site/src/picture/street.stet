@@ -62,7 +62,9 @@ view Frontage(building: Building, is_lit: Bool, is_visited: Bool) {
     if building.ornament() is some(ornament) {
       // It's high enough to clear the head of a diver who's standing on an ornament.
       <circle class="sign" cy="-144" r="14"/>
-      <g transform="translate(0 -157) scale(0.4)"><Trinket ornament={ornament} has_ring={false}/></g>
+      <g transform="translate(0 -157) scale(0.4)">
+        <Trinket ornament={ornament} has_ring={false}/>
+      </g>
     }
     <text y="40">{building.label}</text>
   </g>

@@ -22,6 +22,10 @@
 .crease { fill: none; stroke: #c98d66; stroke-width: 2; stroke-linecap: round }
 .cuff { fill: #f3e3c3 }
 
+@media (max-width: 639px) {
+  .ruler text { font-size: 16px }
+}
+
 @keyframes roll { to { transform: translateX(90px) } }
 
 @media (prefers-reduced-motion: reduce) {
