@@ -120,8 +120,7 @@ pub fn slide_to(position: Size) {
 }
 
 pub fn visit(side: Side) {
-  @timeline.visit(side)
-  if @timeline.visited_turn() is some(turn) and turn.diver() is some(name) { choose(name) }
+  if @timeline.visit(side) is some(turn) and turn.diver() is some(name) { choose(name) }
   draw_exactly()
 }
 

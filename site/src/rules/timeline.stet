@@ -1,4 +1,6 @@
 // The bottle, its clock and its past. The page can only reach the bottle through this.
+must only panic explicitly
+
 import ./avenue { Building }
 import ./bottle { Bottle, Side }
 import ./diver { Name, Trim }
@@ -25,13 +27,26 @@ pub type Timeline {
   pub readonly look: Look? = none,
   spotter: Spotter,
 }
-  claim if @look is some(look) { look.position < @history.snapshots.size }
+  claim if @look is some(look) {
+    look.position < @history.snapshots.size and @history.newest().bottle == @present
+  }
+  claim if @look?.visited is some(visited) { visited < @history.marks().size }
+  // The past only ever gains the bottle as it really is.
+  claim every pub method { @history.continues(old @history, @present) }
   // Nothing changes a stopped bottle, and nor does stopping it or carrying on.
   claim every pub method {
     if old @is_stopped() or @is_stopped() { @present == old @present }
   }
+  claim every pub method {
+    if old @is_stopped() { @history == old @history }
+  }
+  // Looking back never starts the clock, even when a replay reaches the present.
+  claim every pub method except [stop, carry_on] { @is_stopped() == old @is_stopped() }
 
 pub fn Timeline.new(take bottle: Bottle) -> Timeline {
+  claim result.present == bottle and not result.is_stopped()
+  claim result.history.snapshots.size == 1 and result.history.newest().bottle == bottle
+
   Timeline { history: History(bottle), spotter: Spotter(bottle), present: bottle }
 }
 
@@ -41,6 +56,9 @@ pub fn Timeline.last_position(self) -> Size { @history.snapshots.size - 1 }
 
 // The bottle that the page draws.
 pub fn Timeline.shown(self) -> Bottle {
+  claim if @time_back() is none { result == @present }
+  claim if @look is some(look) { result == @history.snapshots[look.position].bottle }
+
   look = @look else return @present
   @history.snapshots[look.position].bottle
 }
@@ -52,7 +70,16 @@ pub fn Timeline.time_back(self) -> Int? {
   @history.newest().time - @history.snapshots[look.position].time
 }
 
+spec fn stepped(bottle: Bottle, wanted: Water, step: Step) -> Bottle {
+  var later = bottle
+  later.advance(wanted, step)
+  later
+}
+
 pub fn Timeline.advance(edit self, wanted: Water, step: Step) {
+  // A running bottle takes the same step as one with no clock, so all of its own rules hold.
+  claim if not @is_stopped() { @present == stepped(old @present, wanted, step) }
+
   if @is_stopped() { return }
   before = @present
   @present.advance(wanted, step)
@@ -71,6 +98,8 @@ pub fn Timeline.handle(edit self, handling: Handling) {
 }
 
 pub fn Timeline.stop(edit self) {
+  claim @is_stopped()
+
   if @is_stopped() { return }
 
   // Handling is recorded with the step that follows it, and now there won't be one.
@@ -78,7 +107,11 @@ pub fn Timeline.stop(edit self) {
   @look = Look { position: @last_position() }
 }
 
-pub fn Timeline.carry_on(edit self) { @look = none }
+pub fn Timeline.carry_on(edit self) {
+  claim not @is_stopped() and @shown() == old @present
+
+  @look = none
+}
 
 pub fn Timeline.slide_to(edit self, position: Size) {
   require position <= @last_position()
@@ -100,6 +133,8 @@ pub fn Timeline.toggle_replay(edit self) {
 }
 
 pub fn Timeline.replay(edit self, step: Step) {
+  claim (@look?.position else 0) >= (old @look?.position else 0)
+
   look = @look else return
   var position = look.position, played = (look.played else return) + step
   while position < @last_position() and played >= @history.gap_after(position) {
@@ -109,8 +144,6 @@ pub fn Timeline.replay(edit self, step: Step) {
 
   @look = if position < @last_position() { Look { position, played } } else { Look { position } }
 }
-
-pub fn Timeline.visited_turn(self) -> Turn? { @history.marks()[try @look?.visited].turn }
 
 // Which of the history's marks is next on one side. One that the slider has come to rest on hasn't
 // been visited, so it's on both sides, except that nothing comes after the present.
@@ -126,7 +159,9 @@ pub fn Timeline.next_mark(self, side: Side) -> Size? {
   }
 }
 
-pub fn Timeline.visit(edit self, side: Side) {
-  visited = @next_mark(side) else return
-  @look = Look { position: @history.marks()[visited].position, visited }
+pub fn Timeline.visit(edit self, side: Side) -> Turn? {
+  visited = try @next_mark(side)
+  mark = @history.marks()[visited]
+  @look = Look { position: mark.position, visited }
+  mark.turn
 }

@@ -47,6 +47,7 @@ type Event =
   | carry_on
   | slide(share: u8)
   | toggle_replay
+  | visit(Side)
 
 test "whatever is done, the bottle matches one with no clock, and the past is what that went through" (
   seed: u8,
@@ -77,6 +78,7 @@ test "whatever is done, the bottle matches one with no clock, and the past is wh
       }
       :slide(share) => timeline.slide_to(timeline.last_position() * share / 255)
       :toggle_replay => timeline.toggle_replay()
+      :visit(side) => _ = timeline.visit(side)
     }
 
     expect timeline.present == plain

@@ -116,6 +116,24 @@ fn Way.is_favored_by(self, lift: Int) -> Bool {
 // What tipped the scales in a step. Handling turned `unhandled` into `team`, and then the water
 // went from `was` to `water`.
 fn causes(way: Way, unhandled: Team, team: Team, was: Water, water: Water) -> List<Cause> {
+  // The squeeze isn't blamed if it kept still or went the other way, or if the team would have gone
+  // in the water as it was. It never gets all the credit for what it couldn't have done in cool
+  // water.
+  spec blames_squeeze = result.has(:squeezing) or result.has(:easing)
+  claim if blames_squeeze {
+    if way.is_up {
+      water.squeeze < was.squeeze
+        and team.lift(was) <= 0
+        and (team.lift(Water {}) > 0 or result.has(:warming))
+    } else {
+      water.squeeze > was.squeeze and team.lift(was) >= 0
+    }
+  }
+
+  claim if team == unhandled {
+    every cause in result { cause is :squeezing | :easing | :warming | :cooling }
+  }
+
   var found = List<Cause>()
   if way.is_favored_by(team.lift(was) - unhandled.lift(was)) {
     found.push(handling_between(unhandled, team, way))
