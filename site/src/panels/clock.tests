@@ -358,3 +358,23 @@ test "the past can be reached by keys alone" {
   tab.press("p")
   expect text_of(tab, "#squeeze") == "20 kPa" and tab.is_visible("Stop the clock")
 }
+
+test "a finger can drag the slider, which reaches back a minute and no further" {
+  set_time_limit(120s)
+  tab = open_bottle()
+  tab.resize(390, 800)
+
+  // The water is changing for 67 of these 80 seconds.
+  for _ in 0..16 {
+    tab.press("w")
+    wait(5s)
+  }
+
+  tab.tap("Stop the clock")
+  width = tab.bounding_box(css("#moment")).width
+  tab.finger_down(css("#moment"), width - 8.0, 20.0)
+  tab.finger_move(css("#moment"), width / 2.0, 20.0)
+  tab.finger_move(css("#moment"), 1.0, 20.0)
+  tab.finger_up()
+  expect text_of(tab, "#when") == "60.0 seconds back"
+}
