@@ -27,8 +27,10 @@ It's written in Stet, whose pages are experimental. It has only been tried in Ch
 
 - **Slow motion** runs the water at a quarter of its speed. The hovering clock counts the water's seconds.
 - **A stopped bottle is frozen.** Any diver can be chosen, but trying to squeeze, warm or handle anything only says why not. "Carry on" resumes from the present, with the steady squeeze and the warmer as they were. A hold that ended meanwhile eases off only then.
-- **The slider** covers the last sixty seconds of the water's time, leaving out any in which nothing changed. The picture, the gauge, the card and the list of ornaments show the chosen moment. "Play it again" runs from there at either speed, and stays stopped at the present.
+- **The slider** covers the last sixty seconds of the water's time, leaving out any in which nothing changed. The picture, the gauge, the card and the list of ornaments show the chosen moment. "Play it again" runs from there at either speed, and stays stopped at the present. From the present, it goes back to the start. Sliding or visiting ends a replay.
 - **A turning point** is a team leaving the top or the bottom, turning round in between or catching an ornament, or an ornament landing at home. Ties go from left to right. A visit chooses the diver concerned, and says what happened and why. It never blames the squeeze for what warmth, trimming or letting go did.
+- **The cause that's given** is whatever tipped the scales at that moment. If handling was enough, only that is named, and if the squeeze and the warmth both helped, both are. Earlier warmth is named too, for a team that couldn't have risen in cool water.
+- **Some things aren't turning points:** settling on the street after letting go, and an unhooked diver's rise to the top. One that sinks when it's unhooked does leave the top.
 - **The past** earns no discovery, rings no chime and is never saved. A reload, a flood or starting from the beginning empties it, and runs the clock at full speed.
 
 Every moment that's shown as the past is one that this bottle really passed through, in that order. Stopping and looking back never change the bottle, and all its rules hold at either speed.
@@ -36,7 +38,7 @@ Every moment that's shown as the past is one that this bottle really passed thro
 ## Where the brief was open
 
 - **Hooked divers are one body.** Their loads add up, and so does the water that they displace, with each bubble sized at its own depth.
-- **There's no momentum,** since it would let a diver rise while it's too heavy. The bobbing and twirling are only drawn. So the picture trails a moment behind the truth, and overshoots a little.
+- **There's no momentum,** since it would let a diver rise while it's too heavy. The bobbing and twirling are only drawn. So the picture trails a moment behind the truth, and overshoots a little. A still picture is exact.
 - **An ornament can't leave the bottle,** since it must be on the bottom, falling or on a hook. So the game is to carry it home.
 - **Warmth only swells the air.** The water's own expansion and its vapor are left out.
 
@@ -44,7 +46,7 @@ Every moment that's shown as the past is one that this bottle really passed thro
 
 ### Proved
 
-The claims are in site/src/rules, apart from the last rule's, which are in app.stet and play.stet. *Handling* means trimming, moving, hooking, unhooking and letting go. What it has to leave alone is claimed on the type `Bottle`, so that also binds any method that's added later.
+The claims are in site/src/rules, apart from rule 11's, which are in app.stet and play.stet. *Handling* means trimming, moving, hooking, unhooking and letting go. What it has to leave alone is claimed on the type `Bottle`, so that also binds any method that's added later.
 
 1. **Whether a diver rises depends only on its load and the water it displaces at its present depth.** In each step of time it rises just when it displaces more than its load, and sinks just when it displaces less, unless the surface or the street is in the way. Letting go changes nobody's depth, and all other handling leaves alone every team that's down.
 2. **One squeeze reaches every diver equally.** Every diver moves by the same water, and a squeeze adds the same pressure at every depth. In the same water and at the same depth, no diver is too heavy before one that has a lower trim, whatever their sizes. Handling never changes the water. Each step of time takes the squeeze and the warmth toward what's asked for, and never past it.
@@ -57,6 +59,10 @@ The claims are in site/src/rules, apart from the last rule's, which are in app.s
 9. **Handling does what was asked** whenever it's allowed, and changes no other team. A dropped ornament starts at its hook's depth, and stays in that lane if it's clear. An empty hook that comes down to a stray ornament catches it.
 10. **Nothing that's done to the bottle panics,** and nor does finding a diver or an ornament, working out the advice, choosing the chimes, bobbing, or telling whether a discovery has been made.
 11. **The page asks before it floods the bottle or forgets the discoveries, and it passes at most a quarter of a second at a time.** A yes to a flood doesn't allow forgetting. Only recording a discovery, forgetting them and saving the bottle write to the browser's storage. These rest on Stet's experimental model of a page. They cover the function that starts a fresh bottle, and wouldn't stop other code in play.stet from replacing it.
+12. **The past is real, and in order.** It starts as just the fresh bottle, and only ever gains the bottle as it is, after all that it already has. The moment that's given to the page is one of those, or the present. They're at most a twentieth of a second apart and cover at most a minute. A step in which nothing changed uses up none of it, and a turning point is only lost once it's over a minute old. A replay never goes backward.
+13. **Stopping and looking back never change the bottle.** While the clock is stopped, neither time nor handling changes the bottle or its past, and no sliding, visit or replay starts the clock. Carrying on gives the very bottle that was stopped.
+14. **The rules hold at either speed.** A running bottle takes just the step that it would with no clock. Slow motion gives the water a quarter of the time, and loses none to rounding.
+15. **The squeeze is only given as a cause if it helped:** it moved the right way in that step, and the team wouldn't have gone in the water as it was. If the team couldn't have risen in cool water, warmth is given too. This covers choosing the causes. Finding the team and the water to judge is only tested.
 
 The proofs stop at the rules' answers. They don't show that a button calls the right rule, or that a view draws what it's given. Those about handling and time don't cover a new flood or a reload, which replace the whole bottle. They say which way a team goes, and little about how fast.
 
@@ -68,7 +74,10 @@ The proofs stop at the rules' answers. They don't show that a button calls the r
 - That a freed diver or a crowded-out ornament goes to the *nearest* free lane, which lane an arrow moves to, and which buildings are lit.
 - The discoveries, and the sentence that goes with each judgment and piece of advice.
 - That the bottle comes back as it was after a reload.
-- All that the page shows, and its pointer, touch and keys. The tests read back the figures, the gauge, the scales and where things are drawn. They check which chimes are played, but not how those sound. Colors, scenery and twirling aren't tested.
+- Which moments are turning points, their order and their sentences, that each has a cause, and which one Previous or Next visits.
+- That the past earns no discovery, rings no chime and isn't saved, that a stop keeps the steady squeeze, the warmer and a hold, and that a replay keeps time.
+- That handling a running bottle through its clock does the same as handling it directly.
+- All that the page shows, and its pointer, touch and keys. The tests read back the figures, the gauge, the scales and where things are drawn. They check that the bottle, the scales and the clock fit at 390 by 800 and at 1366 by 768. They check which chimes are played, but not how those sound. Colors, scenery and twirling aren't tested.
 
 ### Checked as it runs
 
@@ -80,17 +89,19 @@ Panics aren't ruled out in the views, the handlers or the hovering clock. For in
 
 - Only a diver at the top can be trimmed, moved, hooked or unhooked. It can let go at any depth.
 - Each team keeps to the lane over one building. Floating teams change places, and a lane whose team is down is taken.
-- A press on a team that's down squeezes the bottle, and stays a squeeze even if the team comes up. Only a short tap there drops its ornament.
+- A press on a name only chooses that diver. One on a team that's down squeezes the bottle, and stays a squeeze even if the team comes up. Only a short tap there drops its ornament.
 - An empty hook catches an ornament on its way down. It passes by one that's home.
 - An ornament that's dropped over another goes straight to the nearest clear lane, however far off that is, and even if it's the ornament's home.
 - "Make Bruno go first" counts when nobody is trimmed lower than he is, and Pip is trimmed higher.
-- A small screen shows only the newest notice of a discovery, over the title.
+- A narrow or short screen shows only the newest notice, over the title. A phone has a second pair of scales, beside the bottle.
+- In the past, the steady squeeze's slider and the warmer's button stay as they're set now, since that's how the bottle will carry on.
+- A press that begins while the clock is stopped does nothing more than choose a diver, even if it ends after "Carry on".
 - The browser remembers the bottle and the discoveries. A reload turns off the steady squeeze and the warmer, and "Flood it again" shuffles the ornaments.
 - Tabs share the discoveries, but each plays with its own bottle. The one that changed last is the one that's remembered.
 - "Start from the beginning" leaves other tabs' bottles alone, so they may discover things again.
 
 ## The code
 
-In site/src, rules/ has no vars or views. Its counting.stet and rescue.stet are only there for the proofs. play.stet holds the bottle, runs it and saves it, picture/ draws it, and panels/ has the cards beside it.
+In site/src, rules/ has no vars or views. Its counting.stet and rescue.stet are only there for the proofs. timeline.stet there has the bottle with its clock and its past. play.stet holds that, runs it and saves the present, picture/ draws it, and panels/ has the cards beside it.
 
-The page uses Stet's look, icons, tabs, menus, dialogs, toasts, tooltips and shortcuts. It doesn't use extra/data_table, since the five ornaments are a short illustrated list, with no columns and nothing to sort.
+The page uses Stet's look, icons, tabs, menus, dialogs, toasts, tooltips and shortcuts. It doesn't use extra/data_table, since the five ornaments are a short illustrated list, with no columns and nothing to sort. Nor does it use extra/undo, which puts an old value back where looking back mustn't, or widgets/range_slider, which has two thumbs.
