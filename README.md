@@ -19,16 +19,25 @@ It's written in Stet, whose pages are experimental. It has only been tried in Ch
 | Move it along | Drag it sideways, or use the arrows | A, D |
 | Hook divers together | Drag one under another, or use "Hook under…" | |
 | Drop an ornament | Tap it, or press "Let go" | X |
+| Pass an ornament to a friend | Press "Pass it to…", and choose a name | |
 | Slow it all down | Press "Slow motion" | |
 | Stop the clock, or carry on | Press its button | P |
 | Look back | Stop the clock, and then slide, visit the turning points, or play it again | |
+
+## Passing an ornament
+
+- **A pass is from one hook at the top to another that's free.** The menu offers those from left to right, and a chain under the name of its lowest diver. A team that's down can neither give nor take, since only buoyancy can reach it (rule 1). With nothing to pass, or nobody to take it, the button is disabled.
+- **The ornament moves at once,** however far apart the lanes are, and the diver who takes it becomes the chosen one. One who's too small still takes it, and sinks.
+- **Nothing else changes:** nobody's trim or lane, and neither the squeeze nor the warmth. Each diver then floats or sinks just as if it had come by that load in the usual way.
+- **A pass is handling,** so a stopped clock refuses it. It's no turning point, but it's given as the cause when it sends a diver down.
 
 ## Stopping the clock
 
 - **Slow motion** runs the water at a quarter of its speed. The hovering clock counts the water's seconds.
 - **A stopped bottle is frozen.** Any diver can be chosen, but trying to squeeze, warm or handle anything only says why not. "Carry on" resumes from the present, with the steady squeeze and the warmer as they were. A hold that ended meanwhile eases off only then.
 - **The slider** covers the last sixty seconds of the water's time, leaving out any in which nothing changed. The picture, the gauge, the card and the list of ornaments show the chosen moment. "Play it again" runs from there at either speed, and stays stopped at the present. From the present, it goes back to the start. Sliding or visiting ends a replay.
-- **A turning point** is a team leaving the top or the bottom, turning round in between or catching an ornament, or an ornament landing at home. Ties go from left to right. A visit chooses the diver concerned, and says what happened and why. It never blames the squeeze for what warmth, trimming or letting go did.
+- **A turning point** is a team leaving the top or the bottom, turning round in between or catching an ornament, or an ornament landing at home. Ties go from left to right. A visit chooses the diver concerned, and says what happened and why. It never blames the squeeze for what warmth, trimming, passing or letting go did.
+- **The squeeze's reading** gives the same figure as a visit's sentence, to a tenth of a kilopascal, whenever that gives one. At other times it's in whole kilopascals, rounded down.
 - **The cause that's given** is whatever tipped the scales at that moment. If handling was enough, only that is named, and if the squeeze and the warmth both helped, both are. Earlier warmth is named too, for a team that couldn't have risen in cool water.
 - **Some things aren't turning points:** settling on the street after letting go, and an unhooked diver's rise to the top. One that sinks when it's unhooked does leave the top.
 - **The past** earns no discovery, rings no chime and is never saved. A reload, a flood or starting from the beginning empties it, and runs the clock at full speed.
