@@ -291,9 +291,12 @@ pub fn Bottle.next_lane(self, from: Building, side: Side) -> Building? {
   }
 }
 
+fn Bottle.has_free_hook(self, building: Building) -> Bool {
+  @team_in_reach(building) is some(team) and team.cargo is none
+}
+
 pub fn Bottle.can_hook(self, lower: Building, upper: Building) -> Bool {
-  has_free_hook = @team_in_reach(upper) is some(team) and team.cargo is none
-  lower != upper and @team_in_reach(lower) is not none and has_free_hook
+  lower != upper and @team_in_reach(lower) is not none and @has_free_hook(upper)
 }
 
 pub fn Bottle.hook(edit self, lower: Building, upper: Building) {
@@ -354,6 +357,42 @@ pub fn Bottle.unhook(edit self, building: Building) {
   @lanes[empty].team = team.unhook()
   @lanes[Int(building)].team = team
   prove changes_only_teams_over(old self, self, building, Building.all[empty])
+}
+
+// It doesn't matter how far off the taker is, or whether it can bear the load.
+pub fn Bottle.can_pass(self, from: Building, to: Building) -> Bool {
+  claim result
+    == (@team_over(from) is some(giver)
+      and giver.depth == 0
+      and giver.cargo is not none
+      and @team_over(to) is some(taker)
+      and taker.depth == 0
+      and taker.cargo is none)
+
+  @team_in_reach(from)?.cargo is not none and @has_free_hook(to)
+}
+
+// Moves an ornament from one team's hook to another's.
+pub fn Bottle.pass(edit self, from: Building, to: Building) {
+  claim changes_only_teams_over(old self, self, from, to)
+  claim if old @can_pass(from, to) {
+    @team_over(to)?.cargo == old @team_over(from)?.cargo and @team_over(from)?.cargo is none
+  } else {
+    identical(self, old self)
+  }
+
+  // Every diver keeps its trim, its lane, its place in a chain and its depth.
+  claim every building: Building {
+    @team_over(building)?.divers == old @team_over(building)?.divers
+      and @team_over(building)?.depth == old @team_over(building)?.depth
+  }
+
+  if not @can_pass(from, to) { return }
+  var giver = @team_over(from) else return
+  var taker = @team_over(to) else return
+  giver.pass_to(edit taker)
+  @lanes[Int(from)].team = giver
+  @lanes[Int(to)].team = taker
 }
 
 // There are more lanes than divers or ornaments, so one is always free.

@@ -96,6 +96,52 @@ test "the lowest diver keeps its cargo through hooking and unhooking" {
     == Place { hold: :on_hook(:otto), building: :town_hall, depth: 280_000 }
 }
 
+test "an ornament can only be passed from the top, to a free hook at the top" {
+  var bottle = after_first_dive()
+  (from, to) = (Building.all[each(0..lane_count)], Building.all[each(0..lane_count)])
+  is_allowed = to == :inn and from is :post_office | :town_hall | :belfry
+  bottle.pass(from, to)
+  expect (bottle != after_first_dive()) == is_allowed
+}
+
+test "a diver that has left the top can't be passed anything" {
+  var bottle = after_first_dive()
+  bottle.trim(:pip, 102)
+  hold(edit bottle, Water { squeeze: 3000 }, 400ms)
+  expect bottle.team_of(:pip).is_adrift() and bottle.team_of(:mabel).is_at_top()
+  before = bottle
+  bottle.pass(:post_office, :inn)
+  expect bottle == before
+}
+
+test "a pass from one end of the avenue to the other can be passed back, and leaves no trace" {
+  var bottle = after_first_dive()
+  bottle.move(:belfry, :park)
+  before = bottle
+  bottle.pass(:park, :inn)
+  expect bottle.place_of(:postbox) == Place { hold: :on_hook(:pip), building: :inn, depth: 140_000 }
+  bottle.pass(:inn, :park)
+  expect bottle == before
+}
+
+test "a diver that's passed the cat goes just as one that dived for it" (waters: List<Water>) {
+  var passed = after_first_dive()
+  passed.pass(:post_office, :inn)
+
+  var fetched = Bottle()
+  fetched.move(:inn, :post_office)
+  hold(edit fetched, squeezed, 15s)
+  hold(edit fetched, warm_water, 15s)
+  hold(edit fetched, left_alone, 15s)
+  fetched.move(:post_office, :inn)
+
+  for wanted in [left_alone] + waters {
+    hold(edit passed, wanted, 1s)
+    hold(edit fetched, wanted, 1s)
+    for name in [Name.pip, Name.mabel] { expect passed.team_of(name) == fetched.team_of(name) }
+  }
+}
+
 test "a flood leaves no ornament at home" (seed: Int) {
   bottle = Bottle.flooded(seed)
   expect Ornament.all.all(ornament => not bottle.is_home(ornament))
@@ -172,6 +218,7 @@ type Move =
   | hook(Building, Building)
   | unhook(Building)
   | let_go(Building)
+  | pass(Building, Building)
 
 fn after_playing(seed: u8, moves: [Move]) -> Bottle {
   var bottle = Bottle.flooded(seed)
@@ -187,6 +234,7 @@ fn after_playing(seed: u8, moves: [Move]) -> Bottle {
       :hook(lower, upper) => bottle.hook(lower, upper)
       :unhook(building) => bottle.unhook(building)
       :let_go(building) => bottle.let_go(building)
+      :pass(from, to) => bottle.pass(from, to)
     }
   }
 

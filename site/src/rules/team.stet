@@ -153,6 +153,13 @@ pub fn Team.pick_up(edit self, ornament: Ornament) {
 
 pub fn Team.let_go(edit self) { @cargo = none }
 
+// Gives the cargo to another team. At the top, even the longest chain has room below it.
+pub fn Team.pass_to(edit self, edit taker: Team) {
+  proved require taker.is_at_top() and taker.cargo is none
+
+  taker.cargo = @cargo.take()
+}
+
 pub spec fn is_trimmed(before: Team, after: Team, name: Name, trim: Trim) -> Bool {
   after.depth == before.depth
     and after.cargo == before.cargo

@@ -14,6 +14,7 @@ pub type Handling =
   | hook(lower: Building, upper: Building)
   | unhook(Building)
   | let_go(Building)
+  | pass(from: Building, to: Building)
 
 // `position` says which of the history's snapshots is being looked at. During a replay,
 // `played` is the time since that one. During a visit, `visited` says which of the history's marks
@@ -94,6 +95,7 @@ pub fn Timeline.handle(edit self, handling: Handling) {
     :hook(lower, upper) => @present.hook(lower, upper)
     :unhook(building) => @present.unhook(building)
     :let_go(building) => @present.let_go(building)
+    :pass(from, to) => @present.pass(from, to)
   }
 }
 

@@ -102,5 +102,6 @@ fn handle_plainly(edit bottle: Bottle, handling: Handling) {
     :hook(lower, upper) => bottle.hook(lower, upper)
     :unhook(building) => bottle.unhook(building)
     :let_go(building) => bottle.let_go(building)
+    :pass(from, to) => bottle.pass(from, to)
   }
 }
