@@ -120,6 +120,7 @@ fn because(cause: Cause, who: Pronoun) -> Text {
     :letting_go => "letting go lightened {who.their} load"
     :hooking => "hooking took a bubble deeper, where it shrank"
     :unhooking => "unhooking took away a friend’s help"
+    :passing => "a friend’s ornament was added to {who.their} load"
   }
 }
 

@@ -23,6 +23,7 @@ pub type Cause =
   | letting_go
   | hooking
   | unhooking
+  | passing
 
 // A team that sets off is named by its leader, and one that catches something by its lowest diver.
 pub type Turn = sets_off(Name, Way, List<Cause>) | catches(Name, Ornament) | lands(Ornament)
@@ -134,6 +135,15 @@ fn causes(way: Way, unhandled: Team, team: Team, was: Water, water: Water) -> Li
     every cause in result { cause is :squeezing | :easing | :warming | :cooling }
   }
 
+  // A diver that's sunk by what it was passed is told so, and only one that has taken something is.
+  claim if not way.is_up and team.divers == unhandled.divers and team.depth == unhandled.depth {
+    if unhandled.cargo is none and team.cargo is not none {
+      result.has(:passing) and not result.has(:trimming)
+    }
+  }
+
+  claim if result.has(:passing) { team.cargo is not none and team.cargo != unhandled.cargo }
+
   var found = List<Cause>()
   if way.is_favored_by(team.lift(was) - unhandled.lift(was)) {
     found.push(handling_between(unhandled, team, way))
@@ -157,5 +167,6 @@ fn causes(way: Way, unhandled: Team, team: Team, was: Water, water: Water) -> Li
 fn handling_between(before: Team, after: Team, way: Way) -> Cause {
   if way.is_up { return :letting_go }
   if after.divers.size > before.divers.size { return :hooking }
-  if after.divers.size < before.divers.size { :unhooking } else { :trimming }
+  if after.divers.size < before.divers.size { return :unhooking }
+  if (after.cargo?.load else 0) > (before.cargo?.load else 0) { :passing } else { :trimming }
 }

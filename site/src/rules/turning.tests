@@ -98,6 +98,30 @@ test "an easing squeeze gets no credit for letting go, on the street or above it
   expect turns(timeline).last() == :sets_off(:juno, :round_up, [:letting_go])
 }
 
+test "a pass is no turning point, but it's the only cause when it's enough to sink the taker" {
+  var timeline = Timeline(after_first_dive())
+  timeline.handle(:pass(:post_office, :inn))
+  run(edit timeline, left_alone, 1s)
+  timeline.handle(:pass(:inn, :post_office))
+  run(edit timeline, squeezed, 100ms)
+  expect turns(timeline) == []
+
+  timeline.handle(:pass(:belfry, :inn))
+  run(edit timeline, squeezed, 100ms)
+  expect turns(timeline) == [:sets_off(:pip, :from_top, [:passing])]
+}
+
+// With the cat, Pip can stand 0.8 kPa of squeeze, and each step adds 0.2.
+test "a pass shares the blame with the squeeze only if they tip the scales in the same step" {
+  lead = each(60ms, 80ms)
+  why: List<Cause> = if lead == 80ms { [:passing, :squeezing] } else { [:squeezing] }
+  var timeline = Timeline(after_first_dive())
+  run(edit timeline, squeezed, lead)
+  timeline.handle(:pass(:post_office, :inn))
+  run(edit timeline, squeezed, 100ms)
+  expect turns(timeline) == [:sets_off(:pip, :from_top, why)]
+}
+
 test "settling on the street after letting go is no turning point" {
   var timeline = settled(Bottle(), squeezed)
   timeline.handle(:let_go(:bakery))
@@ -148,11 +172,12 @@ test "a bottle that's reloaded in the middle of a dive only has the turning poin
 
 fn some_handling(edit dice: random.Rng) -> Handling {
   (here, there) = (Building.all[dice.below(6)], Building.all[dice.below(6)])
-  match dice.below(5) {
+  match dice.below(6) {
     0 => :trim(Name.all[dice.below(5)], 102 + dice.below(54))
     1 => :move(here, there)
     2 => :hook(here, there)
     3 => :unhook(here)
+    4 => :pass(here, there)
     else => :let_go(here)
   }
 }
