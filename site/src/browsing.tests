@@ -13,6 +13,8 @@ pub fn open_bottle() -> BrowserTab {
 
 pub fn text_of(tab: BrowserTab, selector: Str) -> Text { tab.texts(css(selector)).join(" | ") }
 
+pub fn chosen(tab: BrowserTab) -> Text { text_of(tab, ".inspector [aria-selected=true]") }
+
 pub fn squeeze_for(tab: BrowserTab, time: Duration) {
   tab.type(steady, "60")
   wait(time)
@@ -45,4 +47,10 @@ pub fn hook(tab: BrowserTab, lower: Str, upper: Str) {
   tab.click(role(:tab, lower))
   tab.click("Hook under…")
   tab.click(role(:menuitem, upper))
+}
+
+pub fn pass(tab: BrowserTab, giver: Str, taker: Str) {
+  tab.click(role(:tab, giver))
+  tab.click("Pass it to…")
+  tab.click(role(:menuitem, taker))
 }

@@ -80,6 +80,15 @@ pub fn hook(lower: Building, upper: Building) { handle(:hook(lower, upper)) }
 pub fn unhook(building: Building) { handle(:unhook(building)) }
 pub fn let_go(building: Building) { handle(:let_go(building)) }
 
+// The taker becomes the chosen diver, so that the scales show its new load.
+pub fn pass(from: Building, taker: Name) {
+  to = @bottle.lane_of(taker)
+  if may_touch() and @bottle.can_pass(from, to) {
+    handle(:pass(from, to))
+    choose(taker)
+  }
+}
+
 pub fn nudge(name: Name, side: Side) {
   from = @bottle.lane_of(name)
   if may_touch() and @bottle.next_lane(from, side) is some(to) { move(from, to) }

@@ -1,6 +1,6 @@
 import test_tabs { BrowserTab, css, role, wait }
 import ../browsing {
-  diver_depths, drawn_at, first_dive, hook, open_bottle, refusal, steady, text_of,
+  chosen, diver_depths, drawn_at, first_dive, hook, open_bottle, pass, refusal, steady, text_of,
 }
 
 with test_tabs
@@ -81,6 +81,7 @@ test "whatever is tried while the clock is stopped says why, and does nothing th
     :click("Hook under…"),
     :click("Unhook Otto"),
     :click("Let go of the lantern"),
+    :click("Pass it to…"),
     :key_on("Hold to squeeze"),
     :key("s"),
     :key("w"),
@@ -264,7 +265,6 @@ test "a replay isn't saved, discovers nothing and doesn't run the hovering clock
   expect text_of(tab, "#when") == "Now"
 }
 
-fn chosen(tab: BrowserTab) -> Text { text_of(tab, ".inspector [aria-selected=true]") }
 fn story(tab: BrowserTab) -> Text { text_of(tab, "#story span") }
 
 test "five minutes after the first dive, its thirteen turning points can be visited both ways" {
@@ -335,6 +335,19 @@ test "when Bruno is warmed home, the last turning point says that warmth did it"
   expect story(tab)
     == "Bruno leaves the bottom, because warmth swelled his bubble. Now he pushes aside 4,451 mg of water, more than his load of 4,450 mg."
   expect text_of(tab, "#squeeze, #load, #displaced") == "0 kPa | 4,450 mg | 4,451 mg"
+}
+
+test "when Pip is passed the postbox, the turning point says that its weight sank him" {
+  tab = first_dive()
+  pass(tab, "Juno", "Pip")
+  wait(5s)
+  tab.click("Stop the clock")
+  tab.click("Previous")
+  expect text_of(tab, "#story")
+    == "14 of 14 Pip leaves the top, because a friend’s ornament was added to his load. Now he pushes aside 1,607 mg of water, less than his load of 1,950 mg."
+  expect tab.texts(css(".whereabouts"))[2] == "On Pip’s hook"
+  tab.click("Previous")
+  expect tab.texts(css(".whereabouts"))[2] == "On Juno’s hook"
 }
 
 test "the past can be reached by keys alone" {

@@ -6,5 +6,9 @@
 .along b { color: var(--cream) }
 
 .hooks { display: grid; grid-template-columns: 1fr 1fr; gap: 8px }
-.drop { grid-column: span 2 }
+
+/* These two share a row, since a laptop has no room for another. Only a small phone wraps them. */
+.cargo { grid-column: span 2; display: flex; flex-wrap: wrap; gap: 8px }
+.cargo > :global(button) { flex: auto; padding-inline: 6px }
+.cargo > .drop { flex-basis: 12.5em }
 .drop:enabled:not(.frozen) { border-color: var(--gold); background: var(--gold); color: var(--night); font-weight: 700 }

@@ -30,14 +30,23 @@ pub view Handling(name: Name) {
       <Icon name={icons.unlink}/>
       if @team.divers.size > 1 { "Unhook {@team.lowest().name.label}" } else { "Unhook" }
     </Button>
-    <Button class="drop" is_possible={@team.cargo is not none} on.click={play.let_go(@building)}>
-      <Icon name={icons.arrow_down_to_line}/>
-      if @team.cargo is some(ornament) {
-        "Let go of the {ornament.label}"
+    <div class="cargo">
+      <Button class="drop" is_possible={@team.cargo is not none} on.click={play.let_go(@building)}>
+        <Icon name={icons.arrow_down_to_line}/>
+        if @team.cargo is some(ornament) {
+          "Let go of the {ornament.label}"
+        } else {
+          "Nothing to let go of"
+        }
+      </Button>
+      if play.is_stopped {
+        <button class="frozen" disabled={@team.cargo is none} on.click={play.refuse()}>
+          <PassLabel/>
+        </button>
       } else {
-        "Nothing to let go of"
+        <PassMenu from={@building}/>
       }
-    </Button>
+    </div>
   </div>
 }
 
@@ -94,3 +103,17 @@ view HookMenu(lower: Building) {
 }
 
 view HookLabel() { <Icon name={icons.link}/> "Hook under…" }
+
+view PassMenu(from: Building) {
+  live lanes = Building.all.filter(to => play.bottle.can_pass(from, to))
+
+  <menus.Menu key={@lanes.is_empty()} disabled={@lanes.is_empty()}>
+    view label() { <PassLabel/> }
+    for to in @lanes {
+      taker = play.bottle.team_over(to)?.lowest().name else continue
+      <menus.MenuItem on.click={play.pass(from, taker)}>{taker.label}</menus.MenuItem>
+    }
+  </menus.Menu>
+}
+
+view PassLabel() { <Icon name={icons.arrow_right_left}/> "Pass it to…" }

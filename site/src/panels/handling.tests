@@ -1,6 +1,6 @@
 import test_tabs { css, role, wait }
 import ../browsing {
-  diver_depths, drawn_at, first_dive, hook, open_bottle, squeeze_for, steady, text_of,
+  chosen, diver_depths, drawn_at, first_dive, hook, open_bottle, pass, squeeze_for, steady, text_of,
 }
 
 with test_tabs
@@ -123,10 +123,154 @@ test "handling a diver disturbs neither the squeeze nor the warmth" {
       tab.type("Trim the bubble", "155")
       expect text_of(tab, "#sinks-at") == "Too warm to sink"
       tab.click("Move right")
+      pass(tab, "Mabel", "Pip")
+      pass(tab, "Pip", "Mabel")
       hook(tab, "Otto", "Pip")
       tab.click("Unhook Otto")
       tab.click("Let go of the lantern")
       wait(1s)
     },
   )
+}
+
+test "before any dive, nobody has anything to pass, whether or not the clock is stopped" {
+  tab = open_bottle()
+  if each(false, true) { tab.click("Stop the clock") }
+  for name in Name.all {
+    tab.click(role(:tab, name.label))
+    expect tab.is_disabled("Pass it to…")
+  }
+}
+
+test "Pip can just carry Mabel's cat, and still has it after a reload" {
+  tab = first_dive()
+  pass(tab, "Mabel", "Pip")
+  expect chosen(tab) == "Pip" and tab.texts(css(".whereabouts"))[0] == "On Pip’s hook"
+  expect text_of(tab, "#load, #displaced") == "1,600 mg | 1,608 mg"
+  wait(10s)
+  expect text_of(tab, "#verdict b, #sinks-at") == "Pip is floating. | Sinks at 1 kPa"
+  expect drawn_at(tab, "#ornament-cat") == (0, 14)
+  tab.click("Mabel")
+  expect text_of(tab, "#load, #sinks-at") == "2,000 mg | Sinks at 23 kPa"
+
+  tab.reload()
+  expect tab.texts(css(".whereabouts"))[0] == "On Pip’s hook"
+}
+
+test "Pip takes Juno's postbox, and sinks with it" {
+  tab = first_dive()
+  pass(tab, "Juno", "Pip")
+  expect text_of(tab, "#load, #sinks-at") == "1,950 mg | Sinks with no squeeze"
+  wait(5s)
+  expect text_of(tab, "#depth, #verdict b, #over b") == "Air at 77 cm | Pip is anchored. | inn"
+  tab.click("Juno")
+  expect text_of(tab, "#load, #verdict b, #over b") == "3,000 mg | Juno is floating. | belfry"
+}
+
+test "with his largest bubble, Pip can take Otto's lantern and light the inn" {
+  tab = first_dive()
+  tab.type("Trim the bubble", "155")
+  pass(tab, "Otto", "Pip")
+  wait(1s)
+  expect text_of(tab, "#load, #displaced, #verdict b, #over b")
+    == "1,750 mg | 1,995 mg | Pip is floating. | inn"
+  tab.click("Let go of the lantern")
+  wait(3s)
+  expect text_of(tab, ".building.lit, #home-count") == "inn | 1 of 5 home"
+}
+
+test "a chain takes the lantern on its lowest hook, and can pass it back" {
+  tab = first_dive()
+  for control in ["Mabel", "Let go of the cat"] { tab.click(control) }
+  hook(tab, "Pip", "Mabel")
+  pass(tab, "Otto", "Pip")
+  wait(2s)
+  expect chosen(tab) == "Pip" and drawn_at(tab, "#ornament-lantern") == (1, 28)
+  expect text_of(tab, "#load, #displaced, #verdict b, #over b")
+    == "3,750 mg | 3,858 mg | Mabel and Pip are floating. | post office"
+
+  pass(tab, each("Pip", "Mabel"), "Otto")
+  expect chosen(tab) == "Otto" and text_of(tab, "#load") == "2,750 mg"
+  tab.click("Mabel")
+  expect text_of(tab, "#load") == "3,500 mg"
+}
+
+test "only free hooks at the top are offered an ornament, from left to right" {
+  tab = first_dive()
+  tab.click("Bruno")
+  expect tab.is_disabled("Pass it to…") and tab.is_enabled("Let go of the bell")
+
+  for control in ["Mabel", "Let go of the cat", "Move left", "Juno", "Pass it to…"] {
+    tab.click(control)
+  }
+
+  expect tab.texts(role(:menuitem)) == ["Mabel", "Pip"]
+}
+
+test "a diver that sinks leaves the menu of passes, which closes when nobody is left" {
+  tab = first_dive()
+  tab.click("Warm the water")
+  wait(10s)
+  tab.click("Warm the water")
+  wait(10s)
+  tab.click("Pip")
+  tab.type("Trim the bubble", "102")
+  for control in ["Mabel", "Let go of the cat"] { tab.click(control) }
+  tab.type("Trim the bubble", "110")
+
+  // Pip sinks at 3 kPa and Mabel at 11, but Juno can stand 12.
+  tab.click("Juno")
+  tab.type(steady, "12")
+  tab.click("Pass it to…")
+  expect tab.texts(role(:menuitem)) == ["Pip", "Mabel"]
+  wait(800ms)
+  expect tab.texts(role(:menuitem)) == ["Mabel"]
+  wait(1s)
+  expect tab.count(role(:menu)) == 0 and tab.is_disabled("Pass it to…")
+  expect text_of(tab, "#verdict b") == "Juno is floating."
+}
+
+test "the keyboard can open the menu of passes, and then leave it or choose" {
+  tab = first_dive()
+  tab.click("Mabel")
+  tab.focus("Let go of the cat")
+  for key in ["tab", "enter"] { tab.press(key) }
+  expect tab.texts(role(:menuitem)) == ["Pip"]
+  tab.press("escape")
+  expect tab.count(role(:menu)) == 0 and tab.is_focused("Pass it to…")
+  expect chosen(tab) == "Mabel" and tab.texts(css(".whereabouts"))[0] == "On Mabel’s hook"
+
+  for key in ["enter", "enter"] { tab.press(key) }
+  expect chosen(tab) == "Pip" and tab.texts(css(".whereabouts"))[0] == "On Pip’s hook"
+  expect tab.is_focused("Pass it to…")
+}
+
+test "a finger can pass an ornament on a phone" {
+  set_time_limit(120s)
+  tab = first_dive()
+  tab.resize(390, 800)
+  for target in [role(:tab, "Mabel"), role(:button, "Pass it to…"), role(:menuitem, "Pip")] {
+    tab.tap(target)
+  }
+
+  expect text_of(tab, ".glance :is(b, dd)") == "Pip is floating. | 1,600 mg | 1,608 mg | 0 kPa"
+  expect not tab.overflows_horizontally(css("html, .panel"))
+}
+
+test "on a laptop the whole card fits, with passing beside letting go" {
+  set_time_limit(120s)
+  tab = first_dive()
+  tab.resize(1366, 768)
+  pass(tab, "Juno", "Pip")
+  wait(5s)
+
+  // Pip has the longest verdict and the longest label, Mabel can pass, and Juno has nothing.
+  for name in ["Pip", "Mabel", "Juno"] {
+    tab.click(role(:tab, name))
+    card = tab.bounding_box(css(".inspector"))
+    (drop, passing) = (tab.bounding_box(css(".drop")), tab.bounding_box("Pass it to…"))
+    expect tab.bounding_box(css("h1")).y >= 0.0 and card.y + card.height <= 768.0
+    expect passing.y == drop.y and passing.x > drop.x + drop.width
+    expect not tab.overflows_horizontally(css("html, .panel, .drop"))
+  }
 }
