@@ -31,7 +31,12 @@ view Page() {
     <div class="stage">
       <div class="frame"><Scene/></div>
       <Toolbar/>
-      <Glance name={play.chosen} team={play.bottle.team_of(play.chosen)} water={play.bottle.water}/>
+      <Glance
+        name={play.chosen}
+        team={play.bottle.team_of(play.chosen)}
+        water={play.bottle.water}
+        visited={play.visited}
+      />
     </div>
     <div class="time"><ClockPanel/></div>
     <div class="bench"><Controls/><Inspector/></div>

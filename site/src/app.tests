@@ -203,7 +203,7 @@ test "the bottle, the scales and all the clock's controls are in view together" 
   }
 
   if width == 390 {
-    expect text_of(tab, ".glance :is(b, dd)") == "Juno is rising. | 3,450 mg | 3,462 mg | 4 kPa"
+    expect text_of(tab, ".glance :is(b, dd)") == "Juno is rising. | 3,450 mg | 3,462 mg | 4.0 kPa"
   } else {
     expect not tab.is_visible(css(".glance"))
   }

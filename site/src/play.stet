@@ -23,6 +23,7 @@ pub var timeline = Timeline(@saved.value)
 pub live is_stopped = @timeline.is_stopped()
 pub live is_replaying = @timeline.is_replaying()
 pub live time_back = @timeline.time_back()
+pub live visited = @timeline.visited()
 
 // The views draw `bottle`, which may be in the past. Only `present` is saved, heard or searched for
 // discoveries.

@@ -87,10 +87,8 @@ pub fn story(turn: Turn, bottle: Bottle) -> Text {
       team = bottle.team_of(name)
       who = pronoun_for(team)
       why = causes.map(cause => because(cause, who)).join(" and ")
-      tenths = bottle.water.squeeze * 10 / kilopascal
-      is_by_squeeze = causes.has(:squeezing) or causes.has(:easing)
       "{names(team)} {going(way, who)}"
-        + (if is_by_squeeze and tenths > 0 { " at {tenths / 10}.{tenths % 10} kPa" } else { "" })
+        + (if squeeze_in_story(turn, bottle.water) is some(squeeze) { " at {squeeze}" } else { "" })
         + (if why.is_empty() { ". " } else { ", because {why}. " })
         + weighing(team, bottle.water)
     }
@@ -98,6 +96,20 @@ pub fn story(turn: Turn, bottle: Bottle) -> Text {
       + weighing(bottle.team_of(name), bottle.water)
     :lands(ornament) => "The {ornament.label} lands at home, and the {ornament.home.label} lights up. It was let go, and it has no bubble to hold it up."
   }
+}
+
+// A story only gives the squeeze if that was a cause, and there's some to speak of.
+fn squeeze_in_story(turn: Turn, water: Water) -> Text? {
+  :sets_off(_, _, causes) = turn else return none
+  tenths = water.squeeze * 10 / kilopascal
+  is_by_squeeze = causes.has(:squeezing) or causes.has(:easing)
+  if is_by_squeeze and tenths > 0 { "{tenths / 10}.{tenths % 10} kPa" } else { none }
+}
+
+// The reading is in whole kilopascals, unless it has to agree with the story that's being told.
+pub fn squeeze_reading(water: Water, visited: Turn?) -> Text {
+  if visited is some(turn) and squeeze_in_story(turn, water) is some(squeeze) { return squeeze }
+  "{water.squeeze / kilopascal} kPa"
 }
 
 fn going(way: Way, who: Pronoun) -> Text {

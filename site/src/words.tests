@@ -1,6 +1,6 @@
 import ./rules/diver { Diver, Name }
 import ./rules/playing { after_first_dive, hold, left_alone, squeezed }
-import ./rules/water { Temperature }
+import ./rules/water { Squeeze, Temperature }
 
 fn verdict(team: Team, water: Water) -> Text { "{headline(team, water)} {reason(team, water)}" }
 
@@ -92,4 +92,16 @@ test "a story only mentions the squeeze if that was a cause" {
     told = story(:sets_off(:juno, each(Way.from_top, Way.round_up), [cause]), bottle)
     expect (told.contains("squeez") or told.contains("kPa")) == (cause is :squeezing | :easing)
   }
+}
+
+test "the reading has tenths just when the story gives a squeeze, and then it's the same figure" (
+  turn: Turn,
+  squeeze: Squeeze,
+) {
+  var bottle = Bottle()
+  hold(edit bottle, Water { squeeze: each(squeeze, 0, 99, 100, 4000, 40_699) }, 6s)
+  whole = "{bottle.water.squeeze / 1000} kPa"
+  (told, reading) = (story(turn, bottle), squeeze_reading(bottle.water, turn))
+  expect if told.contains("kPa") { told.contains(" at {reading}") } else { reading == whole }
+  expect squeeze_reading(bottle.water, none) == whole
 }

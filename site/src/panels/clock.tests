@@ -302,8 +302,10 @@ test "five minutes after the first dive, its thirteen turning points can be visi
   for i, opening in expected {
     if i > 0 { tab.click("Next") }
     expect story(tab).cut(',').0 == opening and chosen(tab) == opening.cut(' ').0
-    if opening.ends_with("kPa") {
-      expect opening.contains(" {text_of(tab, "#squeeze").cut(' ').0}.")
+    if opening.cut_text(" at ").1 is some(figure) {
+      expect text_of(tab, "#squeeze") == figure
+    } else {
+      expect not text_of(tab, "#squeeze").has('.')
     }
   }
 
@@ -314,6 +316,29 @@ test "five minutes after the first dive, its thirteen turning points can be visi
   }
 
   expect tab.is_disabled("Previous")
+}
+
+test "both of a phone's readings give the sentence's squeeze, for just as long as that shows" {
+  set_time_limit(120s)
+  readings = "#squeeze, .glance dl > :last-child dd"
+  tab = first_dive()
+  tab.resize(390, 800)
+  tab.click("Stop the clock")
+  slide_to_start(tab)
+  for _ in 0..4 { tab.click("Next") }
+  tab.click("Otto")
+  expect story(tab).starts_with("Juno leaves the top at 40.6 kPa,")
+  expect text_of(tab, readings) == "40.6 kPa | 40.6 kPa"
+
+  // A replay ends the visit, at the same moment.
+  tab.click("Play it again")
+  tab.click("Pause")
+  expect story(tab) == "" and text_of(tab, readings) == "40 kPa | 40 kPa"
+
+  tab.click("Next")
+  expect text_of(tab, readings) == "40.6 kPa | 40.6 kPa"
+  tab.click("Carry on")
+  expect text_of(tab, readings) == "0 kPa | 0 kPa"
 }
 
 test "a landing at home is a turning point, which chooses nobody" {

@@ -4,8 +4,9 @@ import ../picture/layout { translate }
 import ../picture/trinket { Trinket }
 import ../rules/diver { Name }
 import ../rules/team { Team }
-import ../rules/water { Water, centimeter, kilopascal }
-import ../words { headline, milligrams, milliliters }
+import ../rules/turning { Turn }
+import ../rules/water { Water, centimeter }
+import ../words { headline, milligrams, milliliters, squeeze_reading }
 
 const pivot_x = 232.0
 const pivot_y = 30.0
@@ -32,7 +33,7 @@ pub view Closeup(name: Name, team: Team, water: Water) {
 }
 
 // A phone's card is far below the bottle, so this tall copy of the close-up stands beside it.
-pub view Glance(name: Name, team: Team, water: Water) {
+pub view Glance(name: Name, team: Team, water: Water, visited: Turn?) {
   <aside class="glance tint-{name.name}" aria-label="The scales">
     <b>{headline(team, water)}</b>
     <svg viewBox="0 0 200 320" aria-hidden="true">
@@ -46,7 +47,7 @@ pub view Glance(name: Name, team: Team, water: Water) {
     <dl>
       <div><dt>"Load"</dt><dd>{milligrams(team.load())}</dd></div>
       <div><dt>"Water pushed aside"</dt><dd>{milligrams(team.displaced(water))}</dd></div>
-      <div><dt>"Squeeze"</dt><dd>"{water.squeeze / kilopascal} kPa"</dd></div>
+      <div><dt>"Squeeze"</dt><dd>{squeeze_reading(water, visited)}</dd></div>
     </dl>
   </aside>
 }

@@ -1,7 +1,8 @@
 // The two things that reach the whole bottle, which are the squeeze and the warmth.
 import icons { Icon }
 import ../play
-import ../rules/water { degree, kilopascal }
+import ../rules/water { degree }
+import ../words
 import ./gauge { Gauge }
 
 const button_keys: List<Text> = [" ", "Enter"]
@@ -19,7 +20,7 @@ pub view Controls() {
         <Icon name={icons.flame}/>
         "Warm the water"
       </button>
-      <p>"Squeeze " <b id="squeeze">"{play.bottle.water.squeeze / kilopascal} kPa"</b></p>
+      <p>"Squeeze " <b id="squeeze">{words.squeeze_reading(play.bottle.water, play.visited)}</b></p>
       <p>"Water " <b id="temperature">"{play.bottle.water.temperature / degree} °C"</b></p>
     </div>
     <Gauge/>

@@ -161,6 +161,12 @@ pub fn Timeline.next_mark(self, side: Side) -> Size? {
   }
 }
 
+// The turning point that's being visited.
+pub fn Timeline.visited(self) -> Turn? {
+  visited = try @look?.visited
+  @history.marks()[visited].turn
+}
+
 pub fn Timeline.visit(edit self, side: Side) -> Turn? {
   visited = try @next_mark(side)
   mark = @history.marks()[visited]
