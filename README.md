@@ -26,7 +26,7 @@ It's written in Stet, whose pages are experimental. It has only been tried in Ch
 
 ## Passing an ornament
 
-- **A pass is from one hook at the top to another that's free.** The menu offers those from left to right, and a chain under the name of its lowest diver. A team that's down can neither give nor take, since only buoyancy can reach it (rule 1). With nothing to pass, or nobody to take it, the button is disabled.
+- **A pass is from one hook at the top to another that's free.** The menu offers those from left to right, and a chain under the name of its lowest diver. A team that's down can neither give nor take, since only buoyancy can reach it (rule 1). With nobody to take it, the button is disabled. With nothing to pass it is too, even while the clock is stopped.
 - **The ornament moves at once,** however far apart the lanes are, and the diver who takes it becomes the chosen one. One who's too small still takes it, and sinks.
 - **Nothing else changes:** nobody's trim or lane, and neither the squeeze nor the warmth. Each diver then floats or sinks just as if it had come by that load in the usual way.
 - **A pass is handling,** so a stopped clock refuses it. It's no turning point, but it's given as the cause when it sends a diver down.
@@ -55,7 +55,7 @@ Every moment that's shown as the past is one that this bottle really passed thro
 
 ### Proved
 
-The claims are in site/src/rules, apart from rule 11's, which are in app.stet and play.stet. *Handling* means trimming, moving, hooking, unhooking and letting go. What it has to leave alone is claimed on the type `Bottle`, so that also binds any method that's added later.
+The claims are in site/src/rules, apart from rule 11's, which are in app.stet and play.stet. *Handling* means trimming, moving, hooking, unhooking, passing and letting go. What it has to leave alone is claimed on the type `Bottle`, so that also binds any method that's added later.
 
 1. **Whether a diver rises depends only on its load and the water it displaces at its present depth.** In each step of time it rises just when it displaces more than its load, and sinks just when it displaces less, unless the surface or the street is in the way. Letting go changes nobody's depth, and all other handling leaves alone every team that's down.
 2. **One squeeze reaches every diver equally.** Every diver moves by the same water, and a squeeze adds the same pressure at every depth. In the same water and at the same depth, no diver is too heavy before one that has a lower trim, whatever their sizes. Handling never changes the water. Each step of time takes the squeeze and the warmth toward what's asked for, and never past it.
@@ -71,7 +71,8 @@ The claims are in site/src/rules, apart from rule 11's, which are in app.stet an
 12. **The past is real, and in order.** It starts as just the fresh bottle, and only ever gains the bottle as it is, after all that it already has. The moment that's given to the page is one of those, or the present. They're at most a twentieth of a second apart and cover at most a minute. A step in which nothing changed uses up none of it, and a turning point is only lost once it's over a minute old. A replay never goes backward.
 13. **Stopping and looking back never change the bottle.** While the clock is stopped, neither time nor handling changes the bottle or its past, and no sliding, visit or replay starts the clock. Carrying on gives the very bottle that was stopped.
 14. **The rules hold at either speed.** A running bottle takes just the step that it would with no clock. Slow motion gives the water a quarter of the time, and loses none to rounding.
-15. **The squeeze is only given as a cause if it helped:** it moved the right way in that step, and the team wouldn't have gone in the water as it was. If the team couldn't have risen in cool water, warmth is given too. This covers choosing the causes. Finding the team and the water to judge is only tested.
+15. **The squeeze is only given as a cause if it helped:** it moved the right way in that step, and the team wouldn't have gone in the water as it was. If the team couldn't have risen in cool water, warmth is given too. This covers choosing the causes. Finding the team and the water to judge is only tested. A team that goes down just after it's passed something, with the same divers and trims, has the pass given as a cause, and not trimming.
+16. **A pass moves the ornament, and nothing else.** It happens just when both teams are at the top, the giver has an ornament and the taker's hook is free. Every diver keeps its trim, its lane, its place in a chain and its depth, and the water stays as it was. A team is nothing but those and its ornament, so it then moves by rule 1 like any other with that load.
 
 The proofs stop at the rules' answers. They don't show that a button calls the right rule, or that a view draws what it's given. Those about handling and time don't cover a new flood or a reload, which replace the whole bottle. They say which way a team goes, and little about how fast.
 
@@ -81,12 +82,13 @@ The proofs stop at the rules' answers. They don't show that a button calls the r
 - That every avenue can be finished. A flood is proved to leave fresh divers and water, with each ornament on the street and away from home. There are 309 such avenues, and a test plays each one to the end. Another finishes bottles that have been played with at random.
 - That a hidden tab carries on from where it was, and that the water keeps the same time at 4, 30 and 144 frames a second.
 - That a freed diver or a crowded-out ornament goes to the *nearest* free lane, which lane an arrow moves to, and which buildings are lit.
+- That a diver who's passed the cat goes just as one who dived for it, in any water. Which names the menu offers, in what order, and that the taker is chosen.
 - The discoveries, and the sentence that goes with each judgment and piece of advice.
 - That the bottle comes back as it was after a reload.
-- Which moments are turning points, their order and their sentences, that each has a cause, and which one Previous or Next visits.
+- Which moments are turning points, their order and their sentences, that each has a cause, and which one Previous or Next visits. That the squeeze's reading agrees with the sentence.
 - That the past earns no discovery, rings no chime and isn't saved, that a stop keeps the steady squeeze, the warmer and a hold, and that a replay keeps time.
 - That handling a running bottle through its clock does the same as handling it directly.
-- All that the page shows, and its pointer, touch and keys. The tests read back the figures, the gauge, the scales and where things are drawn. They check that the bottle, the scales and the clock fit at 390 by 800 and at 1366 by 768. They check which chimes are played, but not how those sound. Colors, scenery and twirling aren't tested.
+- All that the page shows, and its pointer, touch and keys. The tests read back the figures, the gauge, the scales and where things are drawn. They check that the bottle, the scales and the clock fit at 390 by 800 and at 1366 by 768, where the diver's whole card does too. They check which chimes are played, but not how those sound. Colors, scenery and twirling aren't tested.
 
 ### Checked as it runs
 
@@ -96,7 +98,7 @@ Panics aren't ruled out in the views, the handlers or the hovering clock. For in
 
 ## Other things that you'll notice
 
-- Only a diver at the top can be trimmed, moved, hooked or unhooked. It can let go at any depth.
+- Only a diver at the top can be trimmed, moved, hooked or unhooked, or pass an ornament. It can let go at any depth.
 - Each team keeps to the lane over one building. Floating teams change places, and a lane whose team is down is taken.
 - A press on a name only chooses that diver. One on a team that's down squeezes the bottle, and stays a squeeze even if the team comes up. Only a short tap there drops its ornament.
 - An empty hook catches an ornament on its way down. It passes by one that's home.
