@@ -55,26 +55,28 @@ Every moment that's shown as the past is one that this bottle really passed thro
 
 ### Proved
 
-The claims are in site/src/rules, apart from rule 11's, which are in app.stet and play.stet. *Handling* means trimming, moving, hooking, unhooking, passing and letting go. What it has to leave alone is claimed on the type `Bottle`, so that also binds any method that's added later.
+A *team* is one diver, or a chain of them. *Handling* means trimming, moving, hooking, unhooking, passing and letting go. Times are the water's own, so they're longer in slow motion.
 
 1. **Whether a diver rises depends only on its load and the water it displaces at its present depth.** In each step of time it rises just when it displaces more than its load, and sinks just when it displaces less, unless the surface or the street is in the way. Letting go changes nobody's depth, and all other handling leaves alone every team that's down.
-2. **One squeeze reaches every diver equally.** Every diver moves by the same water, and a squeeze adds the same pressure at every depth. In the same water and at the same depth, no diver is too heavy before one that has a lower trim, whatever their sizes. Handling never changes the water. Each step of time takes the squeeze and the warmth toward what's asked for, and never past it.
+2. **One squeeze reaches every diver equally.** Every diver moves by the same water, and a squeeze adds the same pressure at every depth. Of two lone divers with empty hooks at the same depth, the one with the higher trim is never the first to sink, whatever their sizes. Handling never changes the squeeze or the warmth. Each step of time takes them toward what's asked for, and never past it.
 3. **Each ornament is on the bottom, falling or on exactly one hook,** whatever is done to the bottle, and that's the place that the page is given for it. No diver is lost or doubled either, and the page is given its true lane.
 4. **A loose ornament never rises, and one that's home stays home.** It falls until it lands, and only a hook that has come down to it can take it away. Handling never moves it.
 5. **A bubble behaves.** Squeezing or depth never swells it, and warmth never shrinks it. In cool water, a full squeeze leaves any one diver displacing less than it weighs.
-6. **Nobody is lost for good.** From any bottle at all, stop squeezing and turn on the warmer, and after five seconds let go of everything. A minute and a half later, every team is at the top.
+6. **Nobody is lost for good.** From any bottle at all, stop squeezing and leave the warmer on, and after five seconds let go of everything. A minute and a half later, every team is at the top.
 7. **A team does what it's judged to be doing,** whether that's floating, rising, hovering, sinking or staying on the bottom. That includes one that displaces exactly its load.
-8. **The advice is sound.** A team that's judged to be held down would have lift all the way up if the squeeze ended. One that needs warmth wouldn't rise even with no squeeze, but would have lift all the way up with no squeeze and full warmth. One that's overloaded can't rise in any water, and has something to let go of. With no squeeze, a team can't rise from its "too deep" line or below, and has lift anywhere that's a centimeter or more above it.
-9. **Handling does what was asked** whenever it's allowed, and changes no other team. A dropped ornament starts at its hook's depth, and stays in that lane if it's clear. An empty hook that comes down to a stray ornament catches it.
+8. **The advice is sound.** A team that's "on the bottom" can rise all the way once the squeeze ends, if the water doesn't cool meanwhile. One that's "stuck" needs warmth as well, and full warmth is enough. One that's "anchored" can't rise in any water, and has something to let go of. With no squeeze and no change in warmth, a team can't rise from its "too deep" line or below, and can from a centimeter or more above it.
+9. **Handling does what was asked** whenever it's allowed, and changes no team but the one or two involved. A dropped ornament starts at its hook's depth, and stays in that lane if it's clear. An empty hook that comes down to a stray ornament catches it.
 10. **Nothing that's done to the bottle panics,** and nor does finding a diver or an ornament, working out the advice, choosing the chimes, bobbing, or telling whether a discovery has been made.
-11. **The page asks before it floods the bottle or forgets the discoveries, and it passes at most a quarter of a second at a time.** A yes to a flood doesn't allow forgetting. Only recording a discovery, forgetting them and saving the bottle write to the browser's storage. These rest on Stet's experimental model of a page. They cover the function that starts a fresh bottle, and wouldn't stop other code in play.stet from replacing it.
-12. **The past is real, and in order.** It starts as just the fresh bottle, and only ever gains the bottle as it is, after all that it already has. The moment that's given to the page is one of those, or the present. They're at most a twentieth of a second apart and cover at most a minute. A step in which nothing changed uses up none of it, and a turning point is only lost once it's over a minute old. A replay never goes backward.
+11. **The page asks before it floods the bottle or forgets the discoveries,** and a yes to a flood doesn't allow forgetting. Nothing writes to the browser's storage but the code that saves the bottle and the discoveries. No frame plays more than a quarter of a second. This rests on Stet's experimental model of a page. It doesn't rule out replacing the bottle in some other way, as another tab does when it saves.
+12. **The past is real, and in order.** Every moment that can be looked back on is one that this bottle passed through, and a replay never goes backward. The recorder keeps moments at most a twentieth of a second apart, for up to a minute. It skips time in which nothing changed, and only drops a turning point that's over a minute old. That it's given every step and every turning point, so that none is missing, is only tested.
 13. **Stopping and looking back never change the bottle.** While the clock is stopped, neither time nor handling changes the bottle or its past, and no sliding, visit or replay starts the clock. Carrying on gives the very bottle that was stopped.
 14. **The rules hold at either speed.** A running bottle takes just the step that it would with no clock. Slow motion gives the water a quarter of the time, and loses none to rounding.
-15. **The squeeze is only given as a cause if it helped:** it moved the right way in that step, and the team wouldn't have gone in the water as it was. If the team couldn't have risen in cool water, warmth is given too. This covers choosing the causes. Finding the team and the water to judge is only tested. A team that goes down just after it's passed something, with the same divers and trims, has the pass given as a cause, and not trimming.
-16. **A pass moves the ornament, and nothing else.** It happens just when both teams are at the top, the giver has an ornament and the taker's hook is free. Every diver keeps its trim, its lane, its place in a chain and its depth, and the water stays as it was. A team is nothing but those and its ornament, so it then moves by rule 1 like any other with that load.
+15. **The squeeze is only given as a cause if it helped:** it had just changed the right way, and the team wouldn't have gone without a change in the water. If less squeeze is given as a cause, but the team couldn't have risen in cool water, warmth is given too. A team that sinks as soon as it's passed an ornament has the pass given as a cause, and not trimming. Finding the team and the water to judge is only tested.
+16. **A pass moves the ornament, and nothing else.** It happens just when both teams are at the top, the giver has an ornament and the taker's hook is free. Every diver keeps its trim, its lane, its place in a chain and its depth, and the squeeze and the warmth stay as they were. Each team then moves by rule 1, like any other with that load.
 
-The proofs stop at the rules' answers. They don't show that a button calls the right rule, or that a view draws what it's given. Those about handling and time don't cover a new flood or a reload, which replace the whole bottle. They say which way a team goes, and little about how fast.
+The proofs stop at the rules' answers. They don't show that a button calls the right rule or leaves the steady squeeze and the warmer as they're set, or that the page draws what it's given. Those about handling and time don't cover a new flood or a reload, which replace the whole bottle. They say which way a team goes, and little about how fast.
+
+The claims are in site/src/rules, apart from rule 11's, which are in app.stet and play.stet. What handling has to leave alone is claimed on the type `Bottle`, so that also binds any method that's added later.
 
 ### Only tested
 
