@@ -1,5 +1,41 @@
 # Reviews
 
+## 2027-01-08, a second look, at fingers and the browser
+
+There are two more bugs, and one more question for the owner. Neither bug breaks one of the spec's three rules. The code hasn't changed since the review below, so its findings are still open.
+
+### Bugs
+
+**1. On a touch screen, the clock can't be stopped while a finger is squeezing.**
+
+- **Input:** On a first visit at 390 by 800, hold one finger on the water, or on "Hold to squeeze". After two seconds, as Pip sinks, keep it there and tap "Stop the clock" with another finger.
+- **Right answer:** The clock stops at about 20 kPa, as it does when the mouse holds the bottle and P is pressed. The clock is there to catch that moment, and its ticket says "All of this works by mouse, touch and keyboard". README.md provides for a hold that ends during a stop, which can't happen by touch alone.
+- **What it did:** Nothing, and it didn't say why. A second and a half later, the squeeze was at 36 kPa and the clock was still running. "Slow motion" and "Warm the water" ignore a second finger too. Each worked once the first finger was lifted, but that ends the squeeze. So a parent can't stop the clock while a child holds the bottle.
+
+**2. On the street, a tap on one diver's ornament can drop its neighbor's.**
+
+- **Input:** At 1366 by 768, make the first dive (60 kPa for 15 seconds, then none for 15). Choose Mabel and press D three times, which takes her and the cat over the park. Set a steady 20 kPa, and wait ten seconds, until she stands beside the horse. Click the right tip of the rim of Bruno's bell, at pixel (742, 655).
+- **Right answer:** Bruno lets go of the bell, since README.md says to drop an ornament by tapping it. Mabel keeps the cat.
+- **What it did:** Bruno kept the bell, and Mabel dropped the cat. Only a sliver of the bell does this, but more of the horse does. With the horse on Juno's hook outside the town hall, and Mabel holding the cat beside the postbox at the belfry, a click on the horse's muzzle dropped the cat, on the horse's own doorstep.
+
+### For the owner to decide
+
+- **Should scrolling a phone be able to move a slider?** At 390 by 800, a swipe straight up that began on "Trim the bubble" scrolled the page, and also took Pip's trim from 112 to 145. One that began on the steady squeeze's slider set 49 kPa. That may be just how Chromium's sliders behave, but both are nearly as wide as the page, and a trim is saved with no way to undo it.
+
+### What else was tried, and held
+
+All of it was on the released page, in Chromium.
+
+- **Doing things twice:** double clicks on "Flood it again", "For grown-ups" and a name in a menu, a double tap on that name, and holding Enter on "Flood it again", "Start from the beginning" and "Pass it to…".
+- **Changes in mid-gesture:** a diver sinking while its trim is dragged, while its trim has the focus and S is held, or while its name has the focus in a menu. Opening a dialog during a hold, and carrying on during a press.
+- **Dragging:** a chain by its lower divers, one chain under another diver, and drops outside the water.
+- **Saved play:** Back with and without the browser's cache of pages, a reload while the lantern falls home, a reload after a flood, saved text that's cut short, and storage that's refused.
+- **The longest past:** after 85 seconds of diving, the slider reached back 60.0 seconds over 69 turning points. The page ran at 60 frames a second, and at over 30 with the processor slowed four times.
+- **Screens:** none of 16 sizes from 320 by 568 to 1920 by 1080 scrolls sideways, phones on their sides included.
+- **Chimes:** the first dive started the right notes in the browser's audio, and a replay and a flood started none.
+
+Touch was Chromium's emulation, and not a real screen. No other browser was tried, and nobody listened to the chimes.
+
 ## 2027-01-08, after passing was added
 
 There are two small bugs, and two questions for the owner. Nothing broke the spec's three rules, or the two that passing must keep.
