@@ -1,5 +1,5 @@
 // Helpers for the page tests.
-import test_tabs { BrowserTab, css, open_tab, role, wait }
+import test_tabs { BrowserTab, css, open_blank_tab, open_tab, role, wait }
 
 pub const steady = "Slide for a steady squeeze."
 pub const refusal = "Not while the clock is stopped."
@@ -53,4 +53,13 @@ pub fn pass(tab: BrowserTab, giver: Str, taker: Str) {
   tab.click(role(:tab, giver))
   tab.click("Pass it to…")
   tab.click(role(:menuitem, taker))
+}
+
+pub fn open_on_phone() -> BrowserTab {
+  tab = open_blank_tab()
+  tab.add_touch_screen()
+  tab.resize(390, 800)
+  tab.visit("/")
+  tab.set_frame_rate(5)
+  tab
 }
