@@ -102,6 +102,7 @@ Panics aren't ruled out in the views, the handlers or the hovering clock. For in
 
 - Only a diver at the top can be trimmed, moved, hooked or unhooked, or pass an ornament. It can let go at any depth.
 - Each team keeps to the lane over one building. Floating teams change places, and a lane whose team is down is taken.
+- A swipe that scrolls the page changes no slider. So a finger only sets one when it lifts from a tap, or once it has gone 16 pixels sideways.
 - A press on a name only chooses that diver. One on a team that's down squeezes the bottle, and stays a squeeze even if the team comes up. Only a short tap there drops its ornament.
 - An empty hook catches an ornament on its way down. It passes by one that's home.
 - An ornament that's dropped over another goes straight to the nearest clear lane, however far off that is, and even if it's the ornament's home.

@@ -6,7 +6,7 @@ button { min-height: 38px; padding: 0 6px; white-space: nowrap }
 p { color: var(--faint); font-size: 0.93rem; text-align: center }
 
 .slider { display: grid; grid-template-columns: 1fr auto; align-items: baseline; padding-inline: 4px }
-.slider input { grid-column: span 2; width: 100%; height: 40px; margin: -8px 0 }
+.moment { grid-column: span 2; width: 100%; height: 40px; margin: -8px 0 }
 #when { color: var(--faint); font-size: 0.87rem; font-variant-numeric: tabular-nums }
 .past #when { color: var(--gold); font-weight: 700 }
 

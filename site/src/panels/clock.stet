@@ -5,6 +5,7 @@ import ../rules/bottle { Side }
 import ../rules/history { Mark }
 import ../rules/timeline { Look }
 import ../words
+import ./range_input { RangeInput }
 
 pub view ClockPanel() {
   <section class="panel clock" aria-label="The clock">
@@ -73,14 +74,14 @@ view Slider(look: Look, marks: List<Mark>) {
         ></span>
       }
     </div>
-    <input
+    <RangeInput
       id="moment"
-      type="range"
+      class="moment"
       min="0"
       max={@last}
       aria-valuetext={words.when(play.time_back)}
-      value={look.position}
-      on.input={play.slide_to(value)}
+      position={look.position}
+      on.slide={play.slide_to(value)}
     />
   </div>
 }

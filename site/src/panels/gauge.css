@@ -10,7 +10,7 @@
 .fill { position: absolute; inset: 0 auto -3px 0; background: #0b152699; border-bottom: 3px solid var(--aqua); box-shadow: 1px 0 var(--cream), inset -1px 0 var(--cream) }
 
 /* The slider lies along the foot of the gauge, and only its thumb shows. */
-input {
+.steady {
   position: relative;
   display: block;
   width: calc(100% - 36px);
@@ -21,11 +21,11 @@ input {
   background: none;
 }
 
-input::-webkit-slider-runnable-track { height: 20px; background: none }
-input::-moz-range-track { background: none }
-input::-moz-range-progress { background: none }
+.steady::-webkit-slider-runnable-track { height: 20px; background: none }
+.steady::-moz-range-track { background: none }
+.steady::-moz-range-progress { background: none }
 
-input::-webkit-slider-thumb {
+.steady::-webkit-slider-thumb {
   width: 20px;
   height: 20px;
   margin: 0;
@@ -36,7 +36,7 @@ input::-webkit-slider-thumb {
   box-shadow: none;
 }
 
-input::-moz-range-thumb { width: 20px; height: 20px; border: 0; background: var(--cream) }
+.steady::-moz-range-thumb { width: 20px; height: 20px; border: 0; background: var(--cream) }
 
 p { color: var(--faint); font-size: 0.83rem; text-align: center }
 label { display: inline; font: inherit; color: inherit }

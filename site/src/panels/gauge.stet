@@ -4,6 +4,7 @@ import ../play
 import ../rules/diver { Name }
 import ../rules/forecast { most_kilopascals, sinking_squeeze }
 import ../rules/water { hardest_squeeze, kilopascal }
+import ./range_input { RangeInput }
 
 fn percent(squeeze: Int) -> F64 { F64(squeeze) * 100.0 / F64(hardest_squeeze) }
 
@@ -13,15 +14,15 @@ pub view Gauge() {
       for name in Name.all { <Bar name={name}/> }
       <div class="fill" style.width="{percent(play.bottle.water.squeeze)}%"></div>
     </div>
-    <input
+    <RangeInput
       id="steady"
-      type="range"
+      class="steady"
       min="0"
       max={most_kilopascals}
       aria-valuetext="{play.steady_squeeze / kilopascal} kilopascals"
       class.frozen={play.is_stopped}
-      value={play.steady_squeeze / kilopascal}
-      on.input={play.set_steady_squeeze(value * kilopascal)}
+      position={play.steady_squeeze / kilopascal}
+      on.slide={play.set_steady_squeeze(value * kilopascal)}
     />
     <p><label for="steady">"Slide for a steady squeeze."</label> " Past its bar, a diver sinks."</p>
   </div>

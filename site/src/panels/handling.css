@@ -1,6 +1,6 @@
 .trimmer { display: grid; grid-template-columns: 1fr auto; align-items: baseline; padding-top: 10px; border-top: 1px solid var(--edge) }
 .trimmer span { color: var(--faint); font-size: 0.87rem }
-.trimmer input { grid-column: span 2; width: 100%; margin: 0; accent-color: var(--tint); --primary: var(--tint) }
+.trim { grid-column: span 2; width: 100%; margin: 0; accent-color: var(--tint); --primary: var(--tint) }
 
 .along { display: flex; justify-content: space-between; align-items: center; color: var(--faint) }
 .along b { color: var(--cream) }

@@ -6,6 +6,7 @@ import ../rules/avenue { Building }
 import ../rules/bottle { Side }
 import ../rules/diver { Name, least_trim, most_trim }
 import ../words
+import ./range_input { RangeInput }
 
 pub view Handling(name: Name) {
   live team = play.bottle.team_of(name)
@@ -64,16 +65,16 @@ view Trimmer(name: Name) {
   <div class="trimmer">
     <label for="trim">"Trim the bubble"</label>
     <span id="sinks-at">{words.sinking_point(@team, play.bottle.water)}</span>
-    <input
+    <RangeInput
       id="trim"
-      type="range"
+      class="trim"
       min={least_trim}
       max={most_trim}
       aria-valuetext={words.milliliters(@diver.air())}
       disabled={not @team.is_at_top() and not play.is_stopped}
       class.frozen={play.is_stopped}
-      value={@diver.trim}
-      on.input={play.trim(name, value)}
+      position={@diver.trim}
+      on.slide={play.trim(name, value)}
     />
   </div>
 }
