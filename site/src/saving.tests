@@ -1,5 +1,9 @@
-import test_tabs { BrowserTab, role, wait }
-import ./browsing { first_dive, open_bottle, steady, text_of }
+import json
+import random
+import test_tabs { BrowserTab, css, open_tab, role, wait }
+import ./browsing { first_dive, hook, open_bottle, pass, steady, text_of }
+import ./rules/bottle { Bottle }
+import ./rules/diver { Name }
 
 with test_tabs
 
@@ -40,4 +44,177 @@ test "playing in a forgotten tab makes its bottle the one that's remembered" {
   next = open_bottle()
   next.click(role(:tab, "Bruno"))
   expect text_of(next, "#home-count") == "0 of 5 home" and next.value("Trim the bubble") == "150"
+}
+
+fn saved(tab: BrowserTab) -> Bottle {
+  json.try_decode<Bottle>(tab.stored(:local, "bottle") else "") else panic("nothing was saved")
+}
+
+fn saved_trim(tab: BrowserTab, name: Name) -> Int { saved(tab).team_of(name).member(name).trim }
+
+fn has_its_water_saved(tab: BrowserTab) -> Bool {
+  water = saved(tab).water
+  text_of(tab, "#squeeze, #temperature")
+    == "{water.squeeze / 1000} kPa | {water.temperature / 1000} °C"
+}
+
+// Mabel's hook is empty, Otto hangs under Pip with the lantern, and Bruno is stuck below. The water
+// is warming. Another tab has trimmed Juno to 141 since, which marks its bottle.
+fn overtaken() -> BrowserTab {
+  tab = first_dive()
+  tab.click(role(:tab, "Mabel"))
+  tab.press("x")
+  hook(tab, "Otto", "Pip")
+  tab.press("w")
+  tab.hide()
+
+  second = open_bottle()
+  second.click(role(:tab, "Juno"))
+  second.type("Trim the bubble", "141")
+  second.close()
+  tab.show()
+  tab
+}
+
+type Step = click(Text) | keys(Text) | slide(Text, to: Text)
+
+fn Step.carry_out(self, tab: BrowserTab) {
+  match self {
+    :click(target) => tab.click(target)
+    :keys(keys) => for key in keys.split(' ') { tab.press(key) }
+    :slide(target, to) => tab.type(target, to)
+  }
+}
+
+test "every way of playing makes a tab's bottle the one that's saved, and it goes on being saved" {
+  set_time_limit(120s)
+  steps: List<Step> = each(
+    [:keys("s")],
+    [:click("Hold to squeeze")],
+    [:slide(steady, "5")],
+    [:keys("w")],
+    [:slide("Trim the bubble", "135")],
+    [:keys("d")],
+    [:click("Hook under…"), :click(role(:menuitem, "Mabel"))],
+    [:click("Unhook Otto")],
+    [:click("Pass it to…"), :click(role(:menuitem, "Mabel"))],
+    [:keys("x")],
+    [:click("Flood it again"), :click("Flood it")],
+    [:click("For grown-ups"), :click("Start from the beginning"), :click("Forget them")],
+  )
+  tab = overtaken()
+  wait(1s)
+  for step in steps { step.carry_out(tab) }
+  expect saved_trim(tab, :juno) == 140
+  wait(1s)
+  expect has_its_water_saved(tab)
+}
+
+test "nothing else that's done in a tab replaces newer play" {
+  set_time_limit(120s)
+  steps: List<Step> = each(
+    [],
+    [:click(role(:tab, "Juno")), :keys("e")],
+    [:click("Slow motion"), :keys("p"), :slide("Look back", "0"), :click("Next"), :keys("p")],
+    [:keys("p"), :click("Play it again"), :click("Carry on")],
+    [:keys("p s w d x"), :slide(steady, "5"), :slide("Trim the bubble", "135"), :keys("p")],
+    // Pip's chain has no lane on its left, and Mabel has nothing to let go of.
+    [:keys("a"), :click(role(:tab, "Mabel")), :keys("x")],
+    [:click("Flood it again"), :click("Cancel")],
+  )
+  tab = overtaken()
+  newer = saved(tab)
+  for step in steps { step.carry_out(tab) }
+  wait(2s)
+  expect saved(tab) == newer and saved_trim(tab, :juno) == 141 and not has_its_water_saved(tab)
+}
+
+fn press(tab: BrowserTab, x: F64, y: F64, time: Duration) {
+  tab.point_at(css("#scene"), x, y)
+  tab.pointer_down()
+  wait(time)
+  tab.pointer_up()
+}
+
+test "a press in the picture is playing if it's meant to squeeze, and not if it chooses a diver" {
+  set_time_limit(120s)
+  tab = overtaken()
+
+  // These tap Mabel, Bruno's name and Bruno on the street, and hold him with the clock stopped.
+  for (x, y) in [(220.0, 230.0), (400.0, 172.0), (400.0, 690.0)] { press(tab, x, y, 200ms) }
+  tab.press("p")
+  press(tab, 400.0, 690.0, 600ms)
+  tab.press("p")
+  wait(1s)
+  expect saved_trim(tab, :juno) == 141
+
+  if each(true, false) { press(tab, 280.0, 500.0, 0s) } else { press(tab, 400.0, 690.0, 600ms) }
+  expect saved_trim(tab, :juno) == 140
+}
+
+// This is all that a tab leaves in its browser's storage, once Pip has been moved.
+fn copy_other_play(tab: BrowserTab, is_heard: Bool) -> Bottle {
+  other = open_tab("/", browser: "another")
+  other.press("d")
+  for key in other.stored_keys(:local) {
+    tab.store(:local, key, other.stored(:local, key), is_heard: is_heard)
+  }
+
+  saved(other)
+}
+
+test "a tab doesn't replace newer play even if it was frozen, and missed the news" {
+  tab = open_bottle()
+  tab.type(steady, "20")
+  wait(1s)
+  newer = copy_other_play(tab, each(true, false))
+  wait(2s)
+  expect saved(tab) == newer
+}
+
+test "the bottle that was last played with goes on being saved after a reload, or a new visit" {
+  var tab = open_bottle()
+  tab.type(steady, "60")
+  wait(12s)
+  if each(true, false) {
+    tab.reload()
+  } else {
+    tab.close()
+    tab = open_bottle()
+  }
+
+  wait(15s)
+  expect has_its_water_saved(tab) and saved(tab).team_of(:pip).is_at_top()
+}
+
+// Each play gives Bruno a new trim, which marks that bottle, and sets its water going.
+test "however three tabs are opened, hidden and played with, the last one played with is saved" {
+  set_time_limit(120s)
+  var dice = random.new(each(0..8))
+  var tabs = [open_bottle(), open_bottle(), open_bottle()]
+  var mark = 150, player: Int? = none
+  for _ in 0..25 {
+    i = dice.below(tabs.size)
+    match dice.below(5) {
+      0 => tabs[i].hide()
+      1 => tabs[i].show()
+      2 => {
+        tabs[i].close()
+        tabs[i] = open_bottle()
+        if player == i { player = none }
+      }
+      3 => {
+        (mark, player) = (mark - 1, i)
+        tabs[i].show()
+        tabs[i].click(role(:tab, "Bruno"))
+        tabs[i].type("Trim the bubble", "{mark}")
+        tabs[i].type(steady, "{dice.below(20)}")
+        tabs[i].press("w")
+      }
+      else => wait(1s)
+    }
+
+    always(() => saved_trim(tabs[i], :bruno) == mark, () => wait(400ms))
+    if player is some(last) { expect has_its_water_saved(tabs[last]) }
+  }
 }
