@@ -86,7 +86,7 @@ The claims are in site/src/rules, apart from rule 11's, which are in app.stet an
 - That a freed diver or a crowded-out ornament goes to the *nearest* free lane, which lane an arrow moves to, and which buildings are lit.
 - That a diver who's passed the cat goes just as one who dived for it, in any water. Which names the menu offers, in what order, and that the taker is chosen.
 - The discoveries, and the sentence that goes with each judgment and piece of advice.
-- That the bottle comes back as it was after a reload.
+- That the bottle comes back as it was after a reload, and which tab's bottle is remembered.
 - Which moments are turning points, their order and their sentences, that each has a cause, and which one Previous or Next visits. That the squeeze's reading agrees with the sentence.
 - That the past earns no discovery, rings no chime and isn't saved, that a stop keeps the steady squeeze, the warmer and a hold, and that a replay keeps time.
 - That handling a running bottle through its clock does the same as handling it directly.
@@ -111,11 +111,12 @@ Panics aren't ruled out in the views, the handlers or the hovering clock. For in
 - In the past, the steady squeeze's slider and the warmer's button stay as they're set now, since that's how the bottle will carry on.
 - A press that begins while the clock is stopped does nothing more than choose a diver, even if it ends after "Carry on".
 - The browser remembers the bottle and the discoveries. A reload turns off the steady squeeze and the warmer, and "Flood it again" shuffles the ornaments.
-- Tabs share the discoveries, but each plays with its own bottle. The one that changed last is the one that's remembered.
+- Tabs share the discoveries, but each plays with its own bottle. The one that somebody last played with is remembered, and goes on being saved as it moves, also after a reload. A bottle that only moves by itself never replaces another tab's newer play.
+- *Playing* is squeezing, turning the warmer on or off, handling, flooding or starting from the beginning. A press on the trim's slider counts even if it leaves the trim as it was. Opening a tab, looking at it, choosing a diver and using the clock aren't playing, and nor is whatever is refused or can't be done. A press on a team that's down only counts once it has lasted half a second, since a tap may just be choosing.
 - "Start from the beginning" leaves other tabs' bottles alone, so they may discover things again.
 
 ## The code
 
-In site/src, rules/ has no vars or views. Its counting.stet and rescue.stet are only there for the proofs. timeline.stet there has the bottle with its clock and its past. play.stet holds that, runs it and saves the present, picture/ draws it, and panels/ has the cards beside it.
+In site/src, rules/ has no vars or views. Its counting.stet and rescue.stet are only there for the proofs. timeline.stet there has the bottle with its clock and its past. play.stet holds that and runs it, saving.stet saves the present, picture/ draws it, and panels/ has the cards beside it.
 
 The page uses Stet's look, icons, tabs, menus, dialogs, toasts, tooltips and shortcuts. It doesn't use extra/data_table, since the five ornaments are a short illustrated list, with no columns and nothing to sort. Nor does it use extra/undo, which puts an old value back where looking back mustn't, or widgets/range_slider, which has two thumbs.

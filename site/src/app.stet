@@ -13,6 +13,7 @@ import ./panels/salvage { Salvage }
 import ./panels/toolbar { Toolbar }
 import ./picture/scene { Scene }
 import ./play
+import ./saving
 
 with Speaker = WebAudio {}
 
@@ -20,7 +21,7 @@ with Speaker = WebAudio {}
 // yes to forgetting, and nothing else writes to what's saved.
 claim before play.start_with(_) { dialog.confirm returned true }
 claim before logbook.forget() { dialog.confirm(is_destructive: true) returned true }
-claim never uses Storage.set except [logbook.record, logbook.forget, play.save]
+claim never uses Storage.set except [logbook.record, logbook.forget, saving.note_play, saving.save]
 
 view Page() {
   <main class="dark" on.keydown={keys.press(event)} on.keyup={keys.release(event)}>

@@ -3,12 +3,13 @@
 import ./picture/aim { Drop, Handle, drop_at, handle_at, name_at }
 import ./picture/layout { Point }
 import ./play
+import ./saving
 
 // A press that moves less than this isn't a drag.
 const least_drag = 12.0
 
-// A press on a sunken team that outlasts this many milliseconds was meant as a squeeze.
-const longest_tap = 500.0
+// A press on a sunken team that outlasts this was meant as a squeeze.
+const longest_tap = 500ms
 
 // `ring` is where the team's top ring was when it was pressed. If the team was down then, the press
 // is a squeeze, and stays one even if the team comes up. One that began with the clock stopped only
@@ -26,6 +27,14 @@ data Press {
 // Each is under its pointer's id. Any number may be squeezes, but only one at a time has hold of a
 // floating team.
 var presses = Map<Int, Press>()
+
+// A tap that only chooses a sunken diver isn't playing, but holding one is.
+task notice_long_press {
+  run while @presses.any((_, press) => press.is_squeeze and not press.began_stopped)
+
+  await sleep(longest_tap)
+  saving.note_play()
+}
 
 // Only an outline follows the pointer. The team itself goes on obeying the water until it's
 // dropped.
@@ -61,7 +70,7 @@ pub fn begin(event: PointerEvent) {
   team = play.bottle.team_of(handle.diver)
   is_squeeze = not team.is_at_top()
   if is_squeeze {
-    if not play.is_stopped { play.grip(:pointer(event.id)) }
+    if not play.is_stopped { play.grip(:pointer(event.id), is_play: false) }
   } else if @presses.any((id, press) => id != event.id and not press.is_squeeze) {
     return
   }
@@ -98,7 +107,7 @@ pub fn cancel(event: PointerEvent) {
 
 fn carry_out(held: Press, now: F64) {
   if held.began_stopped and not play.is_stopped { return }
-  if held.is_squeeze and now - held.started_at > longest_tap {
+  if held.is_squeeze and now - held.started_at > F64(longest_tap.ms()) {
     if held.began_stopped { play.refuse() }
     return
   }

@@ -1,5 +1,4 @@
 // The bottle on the page, what's being done to it, and the loop that keeps it moving.
-import storage
 import widgets/toasts
 import ./chimes
 import ./logbook
@@ -12,14 +11,12 @@ import ./rules/pace { Pace }
 import ./rules/timeline { Handling, Timeline }
 import ./rules/tune { notes_between }
 import ./rules/water { Squeeze, Step, Water, coolest, hardest_squeeze, longest_step, warmest }
+import ./saving
 
 // A hidden tab gets no frames, so a gap longer than this many milliseconds is cut short.
 const longest_gap = 250
 
-// A tab reads this as it opens, and then plays with its own bottle.
-live saved = storage.slot("bottle", Bottle())
-
-pub var timeline = Timeline(@saved.value)
+pub var timeline = Timeline(saving.remembered())
 pub live is_stopped = @timeline.is_stopped()
 pub live is_replaying = @timeline.is_replaying()
 pub live time_back = @timeline.time_back()
@@ -28,7 +25,7 @@ pub live visited = @timeline.visited()
 // The views draw `bottle`, which may be in the past. Only `present` is saved, heard or searched for
 // discoveries.
 pub live bottle = @timeline.shown()
-live present = @timeline.present
+pub live present = @timeline.present
 
 pub var motion = Motion(@bottle)
 pub var pace = Pace()
@@ -56,22 +53,31 @@ live wanted = Water {
   temperature: if @is_warming { warmest } else { coolest },
 }
 
-pub fn grip(by: Grip) {
-  if not @grips.has(by) and may_touch() { @grips.push(by) }
+// A press that may only be meant to choose a diver squeezes too, but isn't yet playing.
+pub fn grip(by: Grip, is_play: Bool = true) {
+  if @grips.has(by) or not may_touch() { return }
+  @grips.push(by)
+  if is_play { saving.note_play() }
 }
 
 pub fn release(by: Grip) { @grips.retain(other => other != by) }
 
 pub fn set_steady_squeeze(squeeze: Squeeze) {
-  if may_touch() { @steady_squeeze = squeeze }
+  if not may_touch() { return }
+  @steady_squeeze = squeeze
+  saving.note_play()
 }
 
 pub fn set_warming(is_on: Bool) {
-  if may_touch() { @is_warming = is_on }
+  if not may_touch() { return }
+  @is_warming = is_on
+  saving.note_play()
 }
 
 fn handle(handling: Handling) {
-  if may_touch() { @timeline.handle(handling) }
+  if not may_touch() { return }
+  @timeline.handle(handling)
+  saving.note_play()
 }
 
 pub fn choose(name: Name) { @chosen = name }
@@ -79,7 +85,10 @@ pub fn trim(name: Name, amount: Trim) { handle(:trim(name, amount)) }
 pub fn move(from: Building, to: Building) { handle(:move(from, to)) }
 pub fn hook(lower: Building, upper: Building) { handle(:hook(lower, upper)) }
 pub fn unhook(building: Building) { handle(:unhook(building)) }
-pub fn let_go(building: Building) { handle(:let_go(building)) }
+
+pub fn let_go(building: Building) {
+  if may_touch() and @bottle.team_over(building)?.cargo is not none { handle(:let_go(building)) }
+}
 
 // The taker becomes the chosen diver, so that the scales show its new load.
 pub fn pass(from: Building, taker: Name) {
@@ -151,6 +160,7 @@ pub fn start_with(take fresh: Bottle) {
   @steady_squeeze = 0
   @is_warming = false
   refuse.stop()
+  saving.note_play()
 }
 
 // A key that's let go in another window is never reported.
@@ -159,12 +169,6 @@ task release_on_leaving {
     await Window.wait_for(["blur"])
     @grips.clear()
   }
-}
-
-task save {
-  restart on @present
-
-  @saved.set(@present)
 }
 
 task run {

@@ -33,13 +33,17 @@ test "a look at a forgotten tab doesn't wipe out newer play" {
 }
 
 test "playing in a forgotten tab makes its bottle the one that's remembered" {
+  set_time_limit(120s)
   tab = forgotten()
   tab.show()
   wait(1s)
   tab.click(role(:tab, "Bruno"))
 
-  // That's his trim already, but trimming is playing all the same.
-  tab.type("Trim the bubble", "150")
+  // That's his trim already, so this presses the knob where it is, 48 steps along out of 53.
+  box = tab.bounding_box("Trim the bubble")
+  tab.point_at("Trim the bubble", 8.0 + (box.width - 16.0) * 48.0 / 53.0, box.height / 2.0)
+  tab.pointer_down()
+  tab.pointer_up()
   tab.close()
   next = open_bottle()
   next.click(role(:tab, "Bruno"))

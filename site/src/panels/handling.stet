@@ -58,6 +58,7 @@ view Button(is_possible: Bool, children: view(), ...button) {
   </button>
 }
 
+// A slider only reports a change, but a press that leaves the knob where it is counts as trimming.
 view Trimmer(name: Name) {
   live team = play.bottle.team_of(name)
   live diver = @team.member(name)
@@ -75,6 +76,7 @@ view Trimmer(name: Name) {
       class.frozen={play.is_stopped}
       position={@diver.trim}
       on.slide={play.trim(name, value)}
+      on.mousedown={if event.button == 0 { play.trim(name, @diver.trim) }}
     />
   </div>
 }
