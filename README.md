@@ -102,6 +102,7 @@ Panics aren't ruled out in the views, the handlers or the hovering clock. For in
 
 - Only a diver at the top can be trimmed, moved, hooked or unhooked, or pass an ornament. It can let go at any depth.
 - Each team keeps to the lane over one building. Floating teams change places, and a lane whose team is down is taken.
+- "Stop the clock", "Carry on", "Slow motion" and "Warm the water" act once for a tap, whatever other fingers are down. The picture, "Hold to squeeze" and the sliders take a second finger too. **Every other control ignores one,** since a browser makes no click of that tap: the tabs, buttons and menus of the diver's card and the guide, Previous, Next, "Play it again", the toolbar, the dialogs and a notice's buttons.
 - A swipe that scrolls the page changes no slider. So a finger only sets one when it lifts from a tap, or once it has gone 16 pixels sideways.
 - A press on a name only chooses that diver. One on a team that's down squeezes the bottle, and stays a squeeze even if the team comes up. Only a short tap there drops its ornament.
 - An empty hook catches an ornament on its way down. It passes by one that's home.

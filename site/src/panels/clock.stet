@@ -6,18 +6,19 @@ import ../rules/history { Mark }
 import ../rules/timeline { Look }
 import ../words
 import ./range_input { RangeInput }
+import ./tap_button { TapButton }
 
 pub view ClockPanel() {
   <section class="panel clock" aria-label="The clock">
     <div class="pair">
-      <button class="stop" class.primary={play.is_stopped} on.click={play.toggle_clock()}>
+      <TapButton class="stop" class.primary={play.is_stopped} on.press={play.toggle_clock()}>
         <Icon name={if play.is_stopped { icons.play } else { icons.pause }}/>
         if play.is_stopped { "Carry on" } else { "Stop the clock" }
-      </button>
-      <button class="slow" aria-pressed={play.pace.is_slow} on.click={play.toggle_slow_motion()}>
+      </TapButton>
+      <TapButton class="slow" aria-pressed={play.pace.is_slow} on.press={play.toggle_slow_motion()}>
         <Icon name={icons.snail}/>
         "Slow motion"
-      </button>
+      </TapButton>
     </div>
     if play.timeline.look is some(look) {
       if play.timeline.last_position() == 0 {

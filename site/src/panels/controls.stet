@@ -4,6 +4,7 @@ import ../play
 import ../rules/water { degree }
 import ../words
 import ./gauge { Gauge }
+import ./tap_button { TapButton }
 
 const button_keys: List<Text> = [" ", "Enter"]
 
@@ -11,15 +12,15 @@ pub view Controls() {
   <section class="panel" aria-label="The bottle">
     <div class="pair">
       <SqueezeButton/>
-      <button
+      <TapButton
         class="big warm"
         aria-pressed={play.is_warming}
         class.frozen={play.is_stopped}
-        on.click={play.set_warming(not play.is_warming)}
+        on.press={play.set_warming(not play.is_warming)}
       >
         <Icon name={icons.flame}/>
         "Warm the water"
-      </button>
+      </TapButton>
       <p>"Squeeze " <b id="squeeze">{words.squeeze_reading(play.bottle.water, play.visited)}</b></p>
       <p>"Water " <b id="temperature">"{play.bottle.water.temperature / degree} °C"</b></p>
     </div>
