@@ -217,6 +217,30 @@ test "tapping a diver only chooses it, and tapping its ornament drops that even 
   expect tab.texts(css(".whereabouts"))[3] == "By the bakery"
 }
 
+fn click_at(tab: BrowserTab, x: F64, y: F64) {
+  drag(tab, (x, y), (x, y))
+  drop(tab)
+}
+
+test "on a crowded street, a click on the loose horse drops nothing, and one on the bell drops that" {
+  set_time_limit(120s)
+  tab = first_dive()
+  tab.resize(1366, 768)
+  tab.click("Mabel")
+  for _ in 0..3 { tab.press("d") }
+  tab.type(steady, "20")
+  wait(10s)
+
+  // The middles of the bell, the cat and the horse are at 400, 445 and 475.
+  places = tab.texts(css(".whereabouts"))
+  click_at(tab, 472.0, 762.0)
+  expect tab.texts(css(".whereabouts")) == places
+  click_at(tab, 418.5, 783.0)
+  expect tab.texts(css(".whereabouts"))[3] == "By the bakery"
+  expect tab.texts(css(".whereabouts"))[0] == "On Mabel’s hook"
+  expect text_of(tab, "#home-count") == "0 of 5 home"
+}
+
 test "only the main button chooses a diver" {
   tab = open_bottle()
   tab.right_click(css("#diver-otto"))
