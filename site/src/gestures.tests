@@ -1,5 +1,7 @@
 import test_tabs { BrowserTab, becomes_true, css, wait }
-import ./browsing { drawn_at, first_dive, open_bottle, refusal, squeeze_for, steady, text_of }
+import ./browsing {
+  drawn_at, first_dive, hook, open_bottle, pass, refusal, squeeze_for, steady, text_of,
+}
 
 with test_tabs
 
@@ -239,6 +241,19 @@ test "on a crowded street, a click on the loose horse drops nothing, and one on 
   expect tab.texts(css(".whereabouts"))[3] == "By the bakery"
   expect tab.texts(css(".whereabouts"))[0] == "On Mabel’s hook"
   expect text_of(tab, "#home-count") == "0 of 5 home"
+}
+
+test "a tap doesn't drop an ornament that came onto the hook while the finger was down" {
+  set_time_limit(120s)
+  tab = first_dive()
+
+  // The finger is on Mabel's cat.
+  tab.finger_down(css("#scene"), 220.0, 305.0)
+  tab.press("x")
+  if each(true, false) { pass(tab, "Otto", "Mabel") } else { hook(tab, "Otto", "Mabel") }
+  held = tab.texts(css(".whereabouts"))[1]
+  tab.finger_up()
+  expect held.starts_with("On ") and tab.texts(css(".whereabouts"))[1] == held
 }
 
 test "only the main button chooses a diver" {
