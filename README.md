@@ -105,6 +105,7 @@ Panics aren't ruled out in the views, the handlers or the hovering clock. For in
 - "Stop the clock", "Carry on", "Slow motion" and "Warm the water" act once for a tap, whatever other fingers are down. The picture, "Hold to squeeze" and the sliders take a second finger too. **Every other control ignores one,** since a browser makes no click of that tap: the tabs, buttons and menus of the diver's card and the guide, Previous, Next, "Play it again", the toolbar, the dialogs and a notice's buttons.
 - A swipe that scrolls the page changes no slider. So a finger only sets one when it lifts from a tap, or once it has gone 16 pixels sideways.
 - A press on a name only chooses that diver. One on a team that's down squeezes the bottle, and stays a squeeze even if the team comes up. Only a short tap there drops its ornament.
+- A tap on a held ornament drops that one and no other, and a tap on a loose one drops nothing. Each diver and ornament can be hit across a lane's width. Between two, the tap is for the one whose side is nearer, and where two overlap, the one whose middle is.
 - An empty hook catches an ornament on its way down. It passes by one that's home.
 - An ornament that's dropped over another goes straight to the nearest clear lane, however far off that is, and even if it's the ornament's home.
 - "Make Bruno go first" counts when nobody is trimmed lower than he is, and Pip is trimmed higher.

@@ -113,8 +113,13 @@ fn carry_out(held: Press, now: F64) {
   }
 
   if play.is_stopped and held.dragged_to is not none { play.refuse() }
+  if held.handle.cargo is some(ornament) and held.dragged_to is none {
+    // It may have been dropped or passed on since it was pressed.
+    place = play.bottle.place_of(ornament)
+    if place.hold is :on_hook(_) { play.let_go(place.building) }
+  }
+
   from = play.bottle.lane_of(held.handle.diver)
-  if held.handle.is_cargo and held.dragged_to is none { play.let_go(from) }
   drop = ghost_of(held)?.drop else return
   if drop.is_hooking { play.hook(from, drop.building) } else { play.move(from, drop.building) }
 }

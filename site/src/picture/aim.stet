@@ -6,28 +6,43 @@ import ../rules/team { diver_height, ornament_height }
 import ../rules/water { street_depth }
 import ./layout { Point, depth_y, lane_at, lane_width, lane_x, length, surface_y }
 import ./motion { Motion, Pose }
+import ./trinket { sides_of }
 
-// An ornament on a hook is a handle for its diver.
-pub data Handle { diver: Name, is_cargo: Bool = false }
+// An ornament on a hook is a handle for its diver. `cargo` is that ornament, if it's what was
+// pressed.
+pub data Handle { diver: Name, cargo: Ornament? = none }
 
+// A press is for the nearest diver or ornament. That may be a loose one, which is no handle.
 pub fn handle_at(bottle: Bottle, motion: Motion, point: Point) -> Handle? {
+  var near = List<(Distance, Handle?)>()
   for name in Name.all {
-    if covers(motion.of_diver(name), diver_height, point) { return Handle { diver: name } }
+    distance = distance_to(motion.of_diver(name), diver_sides, diver_height, point) else continue
+    near.push((distance, Handle { diver: name }))
   }
 
   for ornament in Ornament.all {
-    :on_hook(name) = bottle.place_of(ornament).hold else continue
-    if covers(motion.of_ornament(ornament), ornament_height, point) {
-      return Handle { diver: name, is_cargo: true }
+    pose = motion.of_ornament(ornament)
+    distance = distance_to(pose, sides_of(ornament), ornament_height, point) else continue
+    match bottle.place_of(ornament).hold {
+      :on_hook(diver) => near.push((distance, Handle { diver, cargo: ornament }))
+      :on_the_bottom | :falling => near.push((distance, none))
     }
   }
 
-  none
+  (try near.min_by(((distance, _)) => distance)).1
 }
 
-// Everything counts as a whole lane wide, for the sake of small fingers.
-fn covers(pose: Pose, height: Int, point: Point) -> Bool {
-  (point.x - pose.x).abs() <= lane_width / 2.0 and pose.y <= point.y <= pose.y + length(height)
+// Divers differ a little in width, and twirl, so this does for them all.
+const diver_sides = (-20.0, 20.0)
+
+// This is from a thing's nearer side, and then from its middle, which decides where two overlap.
+type Distance = (F64, F64)
+
+// Everything can be pressed across a whole lane's width, for the sake of small fingers.
+fn distance_to(pose: Pose, sides: (F64, F64), height: Int, point: Point) -> Distance? {
+  (x, y) = (point.x - pose.x, point.y - pose.y - length(height) / 2.0)
+  if x.abs() > lane_width / 2.0 or y.abs() > length(height) / 2.0 { return none }
+  ((x - x.clamp(sides.0, sides.1)).abs(), Point { x, y }.length())
 }
 
 // The names stand between the bottle's label and the water.

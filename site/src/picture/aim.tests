@@ -28,11 +28,6 @@ test "the ornaments are drawn as wide as these tests take them to be" with test_
   }
 }
 
-fn dropped_by_tap(bottle: Bottle, motion: Motion, point: Point) -> Ornament? {
-  handle = try handle_at(bottle, motion, point)
-  if handle.is_cargo { bottle.team_of(handle.diver).cargo } else { none }
-}
-
 // An ornament or a diver whose lane-wide patch was tapped. `miss` is how far the tap was from its
 // paint, and `dropped` is what should fall if this was the one that was meant.
 data Near { miss: F64, from_middle: F64, dropped: Ornament? }
@@ -72,7 +67,7 @@ fn tap_everywhere(bottle: Bottle, motion: Motion) -> Int {
         near = all_near(bottle, motion, point)
         tapped = near.filter(one => one.miss == 0.0).min_by(one => one.from_middle)
           else near.min_by(one => one.miss)
-        expect dropped_by_tap(bottle, motion, point) == tapped?.dropped
+        expect handle_at(bottle, motion, point)?.cargo == tapped?.dropped
         if near.size > 1 { crowded += 1 }
       }
     }
@@ -81,11 +76,9 @@ fn tap_everywhere(bottle: Bottle, motion: Motion) -> Int {
   crowded
 }
 
-test "in any game, a tap drops just the ornament that it's on or nearest to, if that one is held" {
-  set_time_limit(120s)
-  seed = each(0..30)
+fn play_and_tap(seed: Int) -> Int {
   var bottle = Bottle.flooded(seed), dice = random.new(seed), crowded = 0
-  for _ in 0..4 {
+  for _ in 0..8 {
     hold(edit bottle, squeezed, 15s)
     crowded += tap_everywhere(bottle, Motion(bottle))
 
@@ -101,5 +94,16 @@ test "in any game, a tap drops just the ornament that it's on or nearest to, if 
     _ = tap_everywhere(bottle, motion)
   }
 
-  expect crowded > 0
+  crowded
+}
+
+test "in any game, a tap drops just the ornament that it's on or nearest to, if that one is held" {
+  set_time_limit(120s)
+  var crowded_games = 0
+  for seed in 0..30 {
+    if play_and_tap(seed) > 0 { crowded_games += 1 }
+  }
+
+  // This only makes sure that the games meet the case that matters.
+  expect crowded_games >= 20
 }

@@ -1,6 +1,15 @@
 // The ornaments. Each is drawn with its ring at the origin, and is 54 units tall.
 import ../rules/avenue { Ornament }
 
+// How far each one's drawing goes to the left and the right of its ring.
+pub table sides_of(ornament: Ornament) -> (F64, F64) {
+  :cat     => (-15.0, 22.0)
+  :lantern => (-15.0, 15.0)
+  :postbox => (-14.0, 14.0)
+  :bell    => (-21.0, 21.0)
+  :horse   => (-26.0, 25.0)
+}
+
 pub view Trinket(ornament: Ornament, has_ring: Bool = true) {
   <g class="trinket {ornament.name}">
     if has_ring { <path class="ring" d="M0 6 a4 4 0 1 1 0.1 0 v6"/> }
