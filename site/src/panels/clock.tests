@@ -375,6 +375,46 @@ test "when Pip is passed the postbox, the turning point says that its weight san
   expect tab.texts(css(".whereabouts"))[2] == "On Juno’s hook"
 }
 
+fn unhook_otto_at(kilopascals: Str) -> BrowserTab {
+  tab = open_bottle()
+  hook(tab, "Otto", "Bruno")
+  tab.type(steady, kilopascals)
+  wait(10s)
+  tab.click("Unhook Otto")
+  tab
+}
+
+fn all_stories(tab: BrowserTab) -> List<Text> {
+  tab.click("Stop the clock")
+  slide_to_start(tab)
+  var stories = List<Text>()
+  while tab.is_enabled("Next") {
+    tab.click("Next")
+    stories.push(story(tab))
+  }
+
+  stories
+}
+
+test "a freed diver who has been hovering isn't said to leave the top" {
+  tab = unhook_otto_at("30")
+  wait(5s)
+  expect text_of(tab, "#depth, #verdict b") == "Air at 14 cm | Otto is hovering."
+  tab.type(steady, "31")
+  wait(1s)
+  expect text_of(tab, "#verdict b") == "Otto is sinking."
+  expect all_stories(tab).map(told => told.cut(',').0.cut_text(" at ").0)
+    == ["Pip leaves the top", "Mabel leaves the top", "Mabel catches the cat"]
+}
+
+test "a diver who sinks as soon as it's unhooked does leave the top" {
+  tab = unhook_otto_at("31")
+  wait(1s)
+  stories = all_stories(tab)
+  expect stories.size == 4
+  expect stories[3].starts_with("Otto leaves the top, because unhooking took away a friend’s help.")
+}
+
 test "the past can be reached by keys alone" {
   set_time_limit(120s)
   tab = open_bottle()
