@@ -87,6 +87,25 @@ pub fn Spotter.new(bottle: Bottle) -> Spotter {
 
 // What the teams did in one step of time.
 pub fn Spotter.watch(edit self, before: Bottle, after: Bottle) -> List<Turn> {
+  // A team is only said to leave the top or the bottom if it was there a step ago, alone or in a
+  // chain. One that was at the top and goes down is always said to leave it.
+  claim every turn in result {
+    if turn is :sets_off(name, way, _) {
+      (way != :from_top or old @stepped.team_of(name).is_at_top())
+        and (way != :from_bottom or old @stepped.team_of(name).is_on_bottom())
+    }
+  }
+
+  claim every name in Name.all {
+    if name == before.team_of(name).leader()
+        and old @stepped.team_of(name).is_at_top()
+        and after.team_of(name).depth > before.team_of(name).depth {
+      any turn in result { turn is :sets_off(who, :from_top, _) and who == name }
+    }
+  }
+
+  claim @stepped == after
+
   var turns = List<Turn>()
   for i, name in Name.all {
     (team, moved) = (before.team_of(name), after.team_of(name))

@@ -148,6 +148,46 @@ test "a chain turns as one, and unhooking is a turning point only for whoever th
   expect turns(timeline) == [:sets_off(:pip, :from_top, [:hooking]), :catches(:mabel, :horse)]
 }
 
+// The least squeeze in which a team balances exactly, to the pascal.
+fn balancing(team: Team) -> Water {
+  for squeeze in 0..=60_000 {
+    if team.lift(Water { squeeze }) == 0 { return Water { squeeze } }
+  }
+
+  panic("no squeeze balances it")
+}
+
+test "any freed diver that has only hovered makes no turning point as it sets off, up or down" {
+  (name, change) = (Name.all[each(0..4)], each(-1000, 1000))
+  var bottle = Bottle()
+  bottle.hook(bottle.lane_of(name), :bakery)
+  var freed = copy bottle
+  freed.unhook(:bakery)
+  water = balancing(freed.team_of(name))
+
+  var timeline = settled(bottle, water)
+  timeline.handle(:unhook(:bakery))
+  run(edit timeline, water, each(20ms, 5s))
+  expect timeline.present.team_of(name).depth == 140_000
+  run(edit timeline, Water { squeeze: water.squeeze + change }, 1s)
+  expect (timeline.present.team_of(name).depth - 140_000) * change > 0
+  expect not turns(timeline).any(turn => turn.diver() == name)
+}
+
+test "nor is a diver who has hovered since letting go on the street said to leave the bottom" {
+  var freed = after_first_dive()
+  freed.let_go(:bakery)
+  water = balancing(freed.team_of(:bruno))
+
+  var timeline = settled(after_first_dive(), water)
+  timeline.handle(:let_go(:bakery))
+  run(edit timeline, water, 5s)
+  expect timeline.present.team_of(:bruno).depth == 770_000
+  run(edit timeline, Water { squeeze: water.squeeze - 1000 }, 1s)
+  expect timeline.present.team_of(:bruno).depth < 770_000
+  expect not turns(timeline).any(turn => turn.diver() == :bruno)
+}
+
 test "an ornament comes home once, whether it falls there or is set down just before a stop" {
   var timeline = Timeline(after_first_dive())
   timeline.handle(:move(:town_hall, :inn))
