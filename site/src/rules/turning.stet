@@ -49,40 +49,39 @@ pub fn homecomings(before: Bottle, after: Bottle) -> List<Turn> {
     .map(ornament => Turn.lands(ornament))
 }
 
-// What a diver was last seen doing. Hovering doesn't count, since a team may hover as it turns.
-type Course = at_top | going_down | on_bottom | going_up
+type Heading = down | up
 
-fn course_of(team: Team, heading: Course?) -> Course? {
-  if team.is_at_top() { return :at_top }
-  if team.is_on_bottom() { :on_bottom } else { heading }
-}
-
-fn heading_of(downward: Int) -> Course? {
+fn heading_of(downward: Int) -> Heading? {
   if downward == 0 { return none }
-  if downward > 0 { :going_down } else { :going_up }
+  if downward > 0 { :down } else { :up }
 }
 
-// A team that lets go on the street may settle further, and a diver that's unhooked may rise to the
-// top. Neither is a turning point.
-table way_between(course: Course, heading: Course) -> Way? {
-  :at_top     | :going_down => :from_top
-  :on_bottom  | :going_up   => :from_bottom
-  :going_up   | :going_down => :round_down
-  :going_down | :going_up   => :round_up
-  _           | _           => none
+// `was` is the team a step ago, and `last` is the way that it last went. A team that lets go on the
+// street may settle further, a diver that's unhooked may rise to the top, and either may hover
+// before it goes anywhere. None of those is a turning point.
+fn way_of(was: Team, last: Heading?, now: Heading) -> Way? {
+  match now {
+    :down if was.is_at_top() => :from_top
+    :up if was.is_on_bottom() => :from_bottom
+    :down if last == :up => :round_down
+    :up if last == :down => :round_up
+    else => none
+  }
 }
 
-// `stepped` is the bottle as the last step left it, before any handling since.
-pub type Spotter { stepped: Bottle, courses: List<Course?> }
-  claim @courses.size == Name.all.size
+// `stepped` is the bottle as the last step left it, before any handling since. `headings` has the
+// way that each diver last went, if it has moved since it was at the top or on the bottom. Hovering
+// doesn't end that, since a team may hover as it turns.
+pub type Spotter { stepped: Bottle, headings: List<Heading?> }
+  claim @headings.size == Name.all.size
 
 pub fn Spotter.new(bottle: Bottle) -> Spotter {
-  courses = Name.all.map(name => {
+  headings = Name.all.map(name => {
     team = bottle.team_of(name)
-    course_of(team, heading_of(-team.lift(bottle.water)))
+    if team.is_adrift() { heading_of(-team.lift(bottle.water)) } else { none }
   })
 
-  Spotter { stepped: bottle, courses }
+  Spotter { stepped: bottle, headings }
 }
 
 // What the teams did in one step of time.
@@ -108,13 +107,12 @@ pub fn Spotter.watch(edit self, before: Bottle, after: Bottle) -> List<Turn> {
 
   var turns = List<Turn>()
   for i, name in Name.all {
-    (team, moved) = (before.team_of(name), after.team_of(name))
+    (was, team, moved) = (@stepped.team_of(name), before.team_of(name), after.team_of(name))
     heading = heading_of(moved.depth - team.depth)
     if name == team.leader()
-        and @courses[i] is some(course)
         and heading is some(now)
-        and way_between(course, now) is some(way) {
-      why = causes(way, @stepped.team_of(name), team, before.water, after.water)
+        and way_of(was, @headings[i], now) is some(way) {
+      why = causes(way, was, team, before.water, after.water)
       turns.push(:sets_off(name, way, why))
     }
 
@@ -122,7 +120,7 @@ pub fn Spotter.watch(edit self, before: Bottle, after: Bottle) -> List<Turn> {
       turns.push(:catches(name, ornament))
     }
 
-    @courses[i] = course_of(moved, heading else @courses[i])
+    @headings[i] = if moved.is_adrift() { heading else @headings[i] } else { none }
   }
 
   @stepped = after
