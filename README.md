@@ -38,7 +38,7 @@ It's written in Stet, whose pages are experimental. It has only been tried in Ch
 - **The slider** covers the last sixty seconds of the water's time, leaving out any in which nothing changed. The picture, the gauge, the card and the list of ornaments show the chosen moment. "Play it again" runs from there at either speed, and stays stopped at the present. From the present, it goes back to the start. Sliding or visiting ends a replay.
 - **A turning point** is a team leaving the top or the bottom, turning round in between or catching an ornament, or an ornament landing at home. Ties go from left to right. A visit chooses the diver concerned, and says what happened and why. It never blames the squeeze for what warmth, trimming, passing or letting go did.
 - **The squeeze's reading** gives the same figure as a visit's sentence, to a tenth of a kilopascal, whenever that gives one. At other times it's in whole kilopascals, rounded down.
-- **The cause that's given** is whatever tipped the scales at that moment. If handling was enough, only that is named, and if the squeeze and the warmth both helped, both are. Earlier warmth is named too, for a team that couldn't have risen in cool water.
+- **The cause that's given** is whatever tipped the scales at that moment. If handling was enough in the water as it then was, only that is named. So letting go is named alone even if that water had been warmed, and cool water wouldn't have done. When it took a change in the water, the squeeze and the warmth are both named if both helped. Only then is earlier warmth named too, for a team that couldn't have risen in cool water.
 - **Some things aren't turning points:** settling on the street after letting go, and an unhooked diver's rise to the top. Nor is setting off, up or down, after only hovering since being unhooked or letting go on the street. A diver that sinks as soon as it's unhooked does leave the top.
 - **The past** earns no discovery, rings no chime and is never saved. A reload, a flood or starting from the beginning empties it, and runs the clock at full speed.
 

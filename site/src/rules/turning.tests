@@ -98,6 +98,19 @@ test "an easing squeeze gets no credit for letting go, on the street or above it
   expect turns(timeline).last() == :sets_off(:juno, :round_up, [:letting_go])
 }
 
+test "letting go is named alone if it was enough, even in water that had to be warmed first" {
+  var bottle = after_first_dive()
+  bottle.trim(:pip, 105)
+  bottle.pass(:belfry, :inn)
+  is_warm = each(false, true)
+  water = if is_warm { warm_water } else { left_alone }
+  var timeline = settled(bottle, water)
+  timeline.handle(:let_go(:inn))
+  run(edit timeline, water, 1s)
+  expected: List<Turn> = if is_warm { [:sets_off(:pip, :from_bottom, [:letting_go])] } else { [] }
+  expect turns(timeline) == expected
+}
+
 test "a pass is no turning point, but it's the only cause when it's enough to sink the taker" {
   var timeline = Timeline(after_first_dive())
   timeline.handle(:pass(:post_office, :inn))
