@@ -73,7 +73,7 @@ A *team* is one diver, or a chain of them. *Handling* means trimming, moving, ho
 14. **The rules hold at either speed.** A running bottle takes just the step that it would with no clock. Slow motion gives the water a quarter of the time, and loses none to rounding.
 15. **The squeeze is only given as a cause if it helped:** it had just changed the right way, and the team wouldn't have gone without a change in the water. If less squeeze is given as a cause, but the team couldn't have risen in cool water, warmth is given too. A team that sinks as soon as it's passed an ornament has the pass given as a cause, and not trimming. Finding the team and the water to judge is only tested.
 16. **A pass moves the ornament, and nothing else.** It happens just when both teams are at the top, the giver has an ornament and the taker's hook is free. Every diver keeps its trim, its lane, its place in a chain and its depth, and the squeeze and the warmth stay as they were. Each team then moves by rule 1, like any other with that load.
-17. **A diver is only found to leave the top if it was at the top, or in a chain there, a step before,** and one that was there and goes down always is. Likewise, it's only found to leave the bottom if it was on the bottom. That the code which finds these is shown every step, and that the sentence says what was found, is only tested.
+17. **A diver is only found to leave the top if it was at the top, or in a chain there, a step before,** and a team whose first diver was there always is when it goes down. Likewise, a diver is only found to leave the bottom if it was on the bottom. That the code which finds these is shown every step, and that the sentence says what was found, is only tested.
 
 The proofs stop at the rules' answers. They don't show that a button calls the right rule or leaves the steady squeeze and the warmer as they're set, or that the page draws what it's given. Those about handling and time don't cover a new flood or a reload, which replace the whole bottle. They say which way a team goes, and little about how fast.
 
@@ -91,7 +91,7 @@ The claims are in site/src/rules, apart from rule 11's, which are in app.stet an
 - Which other moments are turning points, their order and their sentences, that each has a cause, and which one Previous or Next visits. That the squeeze's reading agrees with the sentence.
 - That the past earns no discovery, rings no chime and isn't saved, that a stop keeps the steady squeeze, the warmer and a hold, and that a replay keeps time.
 - That handling a running bottle through its clock does the same as handling it directly.
-- All that the page shows, and its pointer, touch and keys. The tests read back the figures, the gauge, the scales and where things are drawn. They check that the bottle, the scales and the clock fit at 390 by 800 and at 1366 by 768, where the diver's whole card does too. They check which chimes are played, but not how those sound. Colors, scenery and twirling aren't tested.
+- All that the page shows, and its pointer, touch and keys, including which ornament a tap drops. The tests read back the figures, the gauge, the scales and where things are drawn. They check that the bottle, the scales and the clock fit at 390 by 800 and at 1366 by 768, where the diver's whole card does too. They check which chimes are played, but not how those sound. Colors, scenery and twirling aren't tested.
 
 ### Checked as it runs
 

@@ -25,7 +25,12 @@ claim before logbook.forget() { dialog.confirm(is_destructive: true) returned tr
 claim never uses Storage.set except [logbook.record, logbook.forget, saving.note_play, saving.save]
 
 view Page() {
-  <main class="dark" on.keydown={keys.press(event)} on.keyup={keys.release(event)} on.pointerdown={tap_button.notice_finger(event)}>
+  <main
+    class="dark"
+    on.keydown={keys.press(event)}
+    on.keyup={keys.release(event)}
+    on.pointerdown={tap_button.notice_finger(event)}
+  >
     <header>
       <h1>"Divers " <i>"in a"</i> " Bottle"</h1>
       <p>"Five glass divers, one sunken avenue, and the reason things float."</p>
