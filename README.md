@@ -103,7 +103,7 @@ Panics aren't ruled out in the views, the handlers or the hovering clock. For in
 
 - Only a diver at the top can be trimmed, moved, hooked or unhooked, or pass an ornament. It can let go at any depth.
 - Each team keeps to the lane over one building. Floating teams change places, and a lane whose team is down is taken.
-- "Stop the clock", "Carry on", "Slow motion" and "Warm the water" act once for a tap, whatever other fingers are down. The picture, "Hold to squeeze" and the sliders take a second finger too. **Every other control ignores one,** since a browser makes no click of that tap: the tabs, buttons and menus of the diver's card and the guide, Previous, Next, "Play it again", the toolbar, the dialogs and a notice's buttons.
+- "Stop the clock", "Carry on", "Slow motion" and "Warm the water" act once for a tap, whatever other fingers are down. The picture, "Hold to squeeze" and the sliders take a second finger too.
 - A swipe that scrolls the page changes no slider. So a finger only sets one when it lifts from a tap, or once it has gone 16 pixels sideways.
 - A press on a name only chooses that diver. One on a team that's down squeezes the bottle, and stays a squeeze even if the team comes up. Only a short tap there drops its ornament.
 - A tap on a held ornament drops that one and no other, and a tap on a loose one drops nothing. Each diver and ornament can be hit across a lane's width. Between two, the tap is for the one whose side is nearer, and where two overlap, the one whose middle is.
@@ -117,6 +117,12 @@ Panics aren't ruled out in the views, the handlers or the hovering clock. For in
 - Tabs share the discoveries, but each plays with its own bottle. The one that somebody last played with is remembered, and goes on being saved as it moves, also after a reload. A bottle that only moves by itself never replaces another tab's newer play.
 - *Playing* is squeezing, turning the warmer on or off, handling, flooding or starting from the beginning. A press on the trim's slider counts even if it leaves the trim as it was. Opening a tab, looking at it, choosing a diver and using the clock aren't playing, and nor is whatever is refused or can't be done. A press on a team that's down only counts once it has lasted half a second, since a tap may just be choosing.
 - "Start from the beginning" leaves other tabs' bottles alone, so they may discover things again.
+
+## Known limits
+
+- The other controls ignore a second finger, since a browser makes no click of that tap. They are the tabs, buttons and menus of the diver's card and the guide, Previous, Next, "Play it again", the toolbar, the dialogs and a notice's buttons.
+- After a double click on "Hook under…" or "Pass it to…", the open menu ignores the keyboard, and keys such as X reach the page behind it. A click outside closes it.
+- S and W do nothing on a Cyrillic keyboard layout.
 
 ## The code
 
