@@ -15,6 +15,35 @@ pub fn text_of(tab: BrowserTab, selector: Str) -> Text { tab.texts(css(selector)
 
 pub fn chosen(tab: BrowserTab) -> Text { text_of(tab, ".inspector [aria-selected=true]") }
 
+// Something that a user does, for a test that goes through a list of them. `keys` are pressed one
+// after another, and have spaces between them.
+pub type Input = click(Text) | slide(Text, to: Text) | keys(Text) | enter_on(Text) | wait(Duration)
+
+pub fn perform(tab: BrowserTab, inputs: [Input]) {
+  for input in inputs {
+    match input {
+      :click(target) => tab.click(target)
+      :slide(target, to) => tab.type(target, to)
+      :keys(keys) => for key in keys.split(' ') { tab.press(key) }
+      :enter_on(target) => tab.press_in(target, "enter")
+      :wait(time) => wait(time)
+    }
+  }
+}
+
+pub const flooding: List<Input> = [:click("Flood it again"), :click("Flood it")]
+
+pub const starting_over: List<Input> = [
+  :click("For grown-ups"),
+  :click("Start from the beginning"),
+  :click("Forget them"),
+]
+
+// The same inputs, but saying no to the question that they end with.
+pub fn canceled(inputs: [Input]) -> List<Input> {
+  inputs[..inputs.size - 1] + [Input.click("Cancel")]
+}
+
 pub fn squeeze_for(tab: BrowserTab, time: Duration) {
   tab.type(steady, "60")
   wait(time)
@@ -40,6 +69,20 @@ pub fn first_dive() -> BrowserTab {
   tab = open_bottle()
   squeeze_for(tab, 15s)
   wait(15s)
+  tab
+}
+
+// Otto is the chosen diver, and floats over the inn with its lantern.
+pub fn lantern_over_inn() -> BrowserTab {
+  tab = first_dive()
+  for control in ["Otto", "Move left", "Move left"] { tab.click(control) }
+  tab
+}
+
+pub fn inn_lit() -> BrowserTab {
+  tab = lantern_over_inn()
+  tab.click("Let go of the lantern")
+  wait(3s)
   tab
 }
 

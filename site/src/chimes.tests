@@ -1,5 +1,7 @@
 import test_tabs { BrowserTab, wait }
-import ./browsing { diver_depths, first_dive, open_bottle, steady, text_of }
+import ./browsing {
+  diver_depths, first_dive, flooding, lantern_over_inn, open_bottle, perform, steady, text_of,
+}
 
 with test_tabs, Speaker = Silence {}
 
@@ -36,8 +38,8 @@ fn chords_heard() -> Int {
 
 // Otto is over the inn with its lantern, and has just begun to be squeezed.
 fn carrying_the_lantern_down() -> BrowserTab {
-  tab = first_dive()
-  for control in ["Chimes", "Otto", "Move left", "Move left"] { tab.click(control) }
+  tab = lantern_over_inn()
+  tab.click("Chimes")
   tab.type(steady, "60")
   tab
 }
@@ -59,8 +61,7 @@ test "a homecoming plays one chord, from whatever height it's let go, and a floo
   expect text_of(tab, ".building.lit") == "inn" and chords_heard() == 1
 
   so_far = heard()
-  tab.click("Flood it again")
-  tab.click("Flood it")
+  perform(tab, flooding)
   wait(1s)
   expect heard() == so_far
 }

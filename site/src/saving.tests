@@ -1,11 +1,99 @@
 import json
 import random
 import test_tabs { BrowserTab, css, open_tab, role, wait }
-import ./browsing { first_dive, hook, open_bottle, pass, steady, text_of }
+import ./browsing {
+  Input, canceled, first_dive, flooding, hook, inn_lit, open_bottle, perform, starting_over, steady,
+  text_of,
+}
 import ./rules/bottle { Bottle }
 import ./rules/diver { Name }
 
 with test_tabs
+
+test "a building that has been lit is still lit after a reload" {
+  tab = inn_lit()
+  tab.reload()
+  expect text_of(tab, ".building.lit, #home-count") == "inn | 1 of 5 home"
+}
+
+// Where each ornament and diver is, who's hooked to whom, and how each is trimmed.
+fn all_that_was_made(tab: BrowserTab) -> List<Text> {
+  var facts = tab.texts(css(".whereabouts"))
+  for name in Name.all {
+    tab.click(role(:tab, name.label))
+    facts += [text_of(tab, "#depth, #verdict b, #over"), tab.value("Trim the bubble")]
+  }
+
+  facts
+}
+
+test "whatever has been done to the bottle is still there after a reload, and on the next visit" {
+  set_time_limit(120s)
+  var tab = open_bottle()
+  changes: List<List<Input>> = [
+    [:slide(steady, "60"), :wait(15s), :slide(steady, "0"), :wait(12s)],
+    [:slide("Trim the bubble", "150")],
+    [:click("Move right")],
+    [:click("Hook under…"), :click(role(:menuitem, "Pip"))],
+    [:click("Unhook Otto")],
+    [:click("Let go of the lantern")],
+    flooding,
+  ]
+  for inputs in changes {
+    before = all_that_was_made(tab)
+    tab.click(role(:tab, "Otto"))
+    perform(tab, inputs)
+    wait(3s)
+    made = all_that_was_made(tab)
+    expect made != before
+
+    tab.reload()
+    expect all_that_was_made(tab) == made
+    tab.close()
+    tab = open_bottle()
+    expect all_that_was_made(tab) == made
+  }
+}
+
+test "a saved bottle that breaks a rule is set aside for a fresh one" {
+  tab = open_bottle()
+  tab.click("Move right")
+  text = tab.stored(:local, "bottle") else panic("nothing was saved")
+  (sound, damaged) = each(
+    (`"cat"`, `"bell"`),
+    (`"otto"`, `"juno"`),
+    (`"trim":112`, `"trim":999`),
+    (`"depth":0`, `"depth":990000`),
+    (`"lanes":[`, `"lanes":[{},`),
+    (`"lanes":[`, `"lanes":`),
+  )
+  expect text.contains(sound)
+  tab.store(:local, "bottle", text.replace(sound, damaged))
+  tab.reload()
+  wait(1s)
+  expect all_that_was_made(tab) == all_that_was_made(open_tab("/", browser: "another"))
+}
+
+test "a tab that's left alone doesn't save over the one that's being played with" {
+  (idle, busy) = (open_bottle(), open_bottle())
+  busy.click("Move right")
+  wait(5s)
+  expect text_of(idle, "#over") == "Over the inn"
+  busy.reload()
+  expect text_of(busy, "#over") == "Over the post office"
+}
+
+test "if the bottle can't be saved, the page says so once and plays on" {
+  notice = "Your changes couldn't be saved on this device."
+  tab = open_bottle()
+  tab.set_storage_full(true)
+  tab.key_down("s")
+  wait(1s)
+  expect tab.has_text(css("body"), notice)
+  tab.click("Dismiss")
+  wait(2s)
+  expect not tab.has_text(css("body"), notice) and text_of(tab, "#verdict b") == "Pip is sinking."
+}
 
 // This tab is left while Pip is sinking, and another then lights the inn and is closed.
 fn forgotten() -> BrowserTab {
@@ -15,10 +103,8 @@ fn forgotten() -> BrowserTab {
   expect text_of(tab, "#verdict b") == "Pip is sinking."
   tab.hide()
 
-  second = first_dive()
-  second.click(role(:tab, "Otto"))
-  for key in ["a", "a", "x"] { second.press(key) }
-  wait(8s)
+  second = inn_lit()
+  wait(5s)
   expect text_of(second, "#home-count") == "1 of 5 home"
   second.close()
   tab
@@ -80,19 +166,9 @@ fn overtaken() -> BrowserTab {
   tab
 }
 
-type Step = click(Text) | keys(Text) | slide(Text, to: Text)
-
-fn Step.carry_out(self, tab: BrowserTab) {
-  match self {
-    :click(target) => tab.click(target)
-    :keys(keys) => for key in keys.split(' ') { tab.press(key) }
-    :slide(target, to) => tab.type(target, to)
-  }
-}
-
 test "every way of playing makes a tab's bottle the one that's saved, and it goes on being saved" {
   set_time_limit(120s)
-  steps: List<Step> = each(
+  inputs: List<Input> = each(
     [:keys("s")],
     [:click("Hold to squeeze")],
     [:slide(steady, "5")],
@@ -103,12 +179,12 @@ test "every way of playing makes a tab's bottle the one that's saved, and it goe
     [:click("Unhook Otto")],
     [:click("Pass it to…"), :click(role(:menuitem, "Mabel"))],
     [:keys("x")],
-    [:click("Flood it again"), :click("Flood it")],
-    [:click("For grown-ups"), :click("Start from the beginning"), :click("Forget them")],
+    flooding,
+    starting_over,
   )
   tab = overtaken()
   wait(1s)
-  for step in steps { step.carry_out(tab) }
+  perform(tab, inputs)
   expect saved_trim(tab, :juno) == 140
   wait(1s)
   expect has_its_water_saved(tab)
@@ -116,7 +192,7 @@ test "every way of playing makes a tab's bottle the one that's saved, and it goe
 
 test "nothing else that's done in a tab replaces newer play" {
   set_time_limit(120s)
-  steps: List<Step> = each(
+  inputs: List<Input> = each(
     [],
     [:click(role(:tab, "Juno")), :keys("e")],
     [:click("Slow motion"), :keys("p"), :slide("Look back", "0"), :click("Next"), :keys("p")],
@@ -124,11 +200,11 @@ test "nothing else that's done in a tab replaces newer play" {
     [:keys("p s w d x"), :slide(steady, "5"), :slide("Trim the bubble", "135"), :keys("p")],
     // Pip's chain has no lane on its left, and Mabel has nothing to let go of.
     [:keys("a"), :click(role(:tab, "Mabel")), :keys("x")],
-    [:click("Flood it again"), :click("Cancel")],
+    canceled(flooding),
   )
   tab = overtaken()
   newer = saved(tab)
-  for step in steps { step.carry_out(tab) }
+  perform(tab, inputs)
   wait(2s)
   expect saved(tab) == newer and saved_trim(tab, :juno) == 141 and not has_its_water_saved(tab)
 }

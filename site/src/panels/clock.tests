@@ -1,6 +1,7 @@
 import test_tabs { BrowserTab, css, role, wait }
 import ../browsing {
-  chosen, diver_depths, drawn_at, first_dive, hook, open_bottle, pass, refusal, steady, text_of,
+  Input, canceled, chosen, diver_depths, drawn_at, first_dive, flooding, hook, inn_lit, open_bottle,
+  pass, perform, refusal, starting_over, steady, text_of,
 }
 
 with test_tabs
@@ -64,8 +65,6 @@ test "a hold lasts through a stop, and one that has ended eases off only afterwa
   expect text_of(tab, "#squeeze") == "10 kPa"
 }
 
-type Attempt = click(Text) | slide(Text, to: Text) | key(Text) | key_on(Text)
-
 test "whatever is tried while the clock is stopped says why, and does nothing then or later" {
   set_time_limit(120s)
   tab = first_dive()
@@ -73,7 +72,7 @@ test "whatever is tried while the clock is stopped says why, and does nothing th
   wait(10s)
   before = (tab.stored(:local, "bottle"), tab.value("Trim the bubble"))
   for attempt in [
-    Attempt.slide(steady, "30"),
+    Input.slide(steady, "30"),
     :slide("Trim the bubble", "150"),
     :click("Warm the water"),
     :click("Move left"),
@@ -82,21 +81,15 @@ test "whatever is tried while the clock is stopped says why, and does nothing th
     :click("Unhook Otto"),
     :click("Let go of the lantern"),
     :click("Pass it to…"),
-    :key_on("Hold to squeeze"),
-    :key("s"),
-    :key("w"),
-    :key("a"),
-    :key("d"),
-    :key("x"),
+    :enter_on("Hold to squeeze"),
+    :keys("s"),
+    :keys("w"),
+    :keys("a"),
+    :keys("d"),
+    :keys("x"),
   ] {
     tab.click("Stop the clock")
-    match attempt {
-      :click(target) => tab.click(target)
-      :slide(target, to) => tab.type(target, to)
-      :key(key) => tab.press(key)
-      :key_on(target) => tab.press_in(target, "enter")
-    }
-
+    perform(tab, [attempt])
     expect tab.is_visible(refusal) and tab.value(steady) == "0"
     tab.click("Carry on")
     wait(1s)
@@ -162,13 +155,6 @@ test "a stopped dive outlasts a minute of meddling, and carries on from the pres
   expect diver_depths(tab) == [86, 0, 0, 0, 0]
 }
 
-fn inn_lit() -> BrowserTab {
-  tab = first_dive()
-  for control in ["Otto", "Move left", "Move left", "Let go of the lantern"] { tab.click(control) }
-  wait(3s)
-  tab
-}
-
 test "the past shows the old avenue but not the old guide, and a reload comes back to the present" {
   tab = inn_lit()
   tab.click("Stop the clock")
@@ -189,22 +175,18 @@ test "the past shows the old avenue but not the old guide, and a reload comes ba
 }
 
 test "a flood or a fresh start empties the past and runs the clock, unless it's canceled" {
-  steps: List<Text> = each(
-    ["Flood it again", "Flood it"],
-    ["For grown-ups", "Start from the beginning", "Forget them"],
-  )
+  inputs = each(flooding, starting_over)
   tab = first_dive()
   tab.click("Slow motion")
   tab.click("Stop the clock")
   tab.type("Look back", "102")
   moment = (text_of(tab, "#when, #squeeze"), diver_depths(tab))
   expect moment.0.ends_with("seconds back | 40 kPa")
-  for step in steps[..steps.size - 1] { tab.click(step) }
-  tab.click("Cancel")
+  perform(tab, canceled(inputs))
   wait(1s)
   expect (text_of(tab, "#when, #squeeze"), diver_depths(tab)) == moment
 
-  for step in steps { tab.click(step) }
+  perform(tab, inputs)
   wait(1s)
   expect tab.attribute("Slow motion", "aria-pressed") == "false"
   tab.click("Stop the clock")

@@ -1,6 +1,7 @@
 import test_tabs { css, role, wait }
 import ../browsing {
-  chosen, diver_depths, drawn_at, first_dive, hook, open_bottle, pass, squeeze_for, steady, text_of,
+  chosen, diver_depths, drawn_at, first_dive, hook, lantern_over_inn, open_bottle, pass,
+  squeeze_for, steady, text_of,
 }
 
 with test_tabs
@@ -50,10 +51,7 @@ test "a diver that's stuck below is told that its figure is for the top" {
 }
 
 test "the inn lights up once its lantern has landed there" {
-  tab = first_dive()
-  tab.click("Otto")
-  tab.click("Move left")
-  tab.click("Move left")
+  tab = lantern_over_inn()
   expect text_of(tab, "#over") == "Over the inn"
   tab.click("Let go of the lantern")
   expect tab.texts(css(".whereabouts"))[1] == "Falling" and tab.count(css(".building.lit")) == 0

@@ -1,6 +1,7 @@
 import test_tabs { BrowserTab, css, role, wait }
 import ../browsing {
-  diver_depths, first_dive, hook, open_bottle, squeeze_for, steady, text_of, drawn_at,
+  canceled, diver_depths, drawn_at, first_dive, flooding, hook, open_bottle, perform, squeeze_for,
+  starting_over, steady, text_of,
 }
 import ../rules/avenue { Ornament }
 
@@ -8,24 +9,17 @@ with test_tabs
 
 test "a new flood asks first, and then resets the bottle but not the guide" {
   tab = first_dive()
-  tab.click("Flood it again")
-  tab.click("Cancel")
+  perform(tab, canceled(flooding))
   expect diver_depths(tab) == [0, 0, 0, 0, 77]
 
   tab.type(steady, "40")
   tab.click("Warm the water")
-  tab.click("Flood it again")
-  tab.click("Flood it")
+  perform(tab, flooding)
   wait(4s)
   expect diver_depths(tab) == [0, 0, 0, 0, 0]
   expect text_of(tab, "#squeeze, #temperature") == "0 kPa | 20 °C"
   expect tab.texts(css(".whereabouts")).count(place => place.starts_with("By the")) == 5
   expect text_of(tab, "#found-count") == "3 of 9 discovered"
-}
-
-fn flood_again(tab: BrowserTab) {
-  tab.click("Flood it again")
-  tab.click("Flood it")
 }
 
 fn ornament_lanes(tab: BrowserTab) -> List<Int> {
@@ -36,7 +30,7 @@ test "each flood washes the ornaments to new places" {
   tab = open_bottle()
   var seen = Set.of([ornament_lanes(tab)])
   for _ in 0..3 {
-    flood_again(tab)
+    perform(tab, flooding)
     seen.add(ornament_lanes(tab))
   }
 
@@ -49,7 +43,7 @@ test "a flood redraws the divers at once, and stops the hovering clock" {
   tab.type(steady, "20")
   wait(4700ms)
   expect text_of(tab, "#hover-clock") == "3 of 15 seconds" and diver_depths(tab)[0] > 0
-  flood_again(tab)
+  perform(tab, flooding)
   expect text_of(tab, "#hover-clock") == "0 of 15 seconds" and diver_depths(tab)[0] == 0
 }
 
@@ -61,7 +55,7 @@ fn steer(tab: BrowserTab, lane: Int) {
 test "a flooded avenue can be lit by a chain of all five divers" {
   set_time_limit(120s)
   tab = open_bottle()
-  flood_again(tab)
+  perform(tab, flooding)
   for (lower, upper) in [("Mabel", "Pip"), ("Otto", "Mabel"), ("Juno", "Otto"), ("Bruno", "Juno")] {
     hook(tab, lower, upper)
   }
@@ -89,14 +83,10 @@ test "a flooded avenue can be lit by a chain of all five divers" {
 test "starting from the beginning forgets the discoveries for good" {
   tab = first_dive()
   tab.click("Next: Warm someone home")
-  tab.click("For grown-ups")
-  tab.click("Start from the beginning")
-  tab.click("Cancel")
+  perform(tab, canceled(starting_over))
   expect text_of(tab, "#found-count") == "3 of 9 discovered"
 
-  tab.click("For grown-ups")
-  tab.click("Start from the beginning")
-  tab.click("Forget them")
+  perform(tab, starting_over)
   wait(1s)
   expect text_of(tab, "#found-count, .lesson h2") == "0 of 9 discovered | Sink a diver"
   tab.reload()
