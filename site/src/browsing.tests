@@ -1,5 +1,6 @@
 // Helpers for the page tests.
 import test_tabs { BrowserTab, css, open_blank_tab, open_tab, role, wait }
+import ./rules/avenue { Ornament }
 
 pub const steady = "Slide for a steady squeeze."
 pub const refusal = "Not while the clock is stopped."
@@ -14,6 +15,13 @@ pub fn open_bottle() -> BrowserTab {
 pub fn text_of(tab: BrowserTab, selector: Str) -> Text { tab.texts(css(selector)).join(" | ") }
 
 pub fn chosen(tab: BrowserTab) -> Text { text_of(tab, ".inspector [aria-selected=true]") }
+
+// What the list of ornaments says of each one.
+pub fn all_whereabouts(tab: BrowserTab) -> List<Text> { tab.texts(css(".whereabouts")) }
+
+pub fn whereabouts(tab: BrowserTab, ornament: Ornament) -> Text {
+  all_whereabouts(tab)[Int(ornament)]
+}
 
 // Something that a user does, for a test that goes through a list of them. `keys` are pressed one
 // after another, and have spaces between them.

@@ -1,6 +1,7 @@
 import test_tabs { BrowserTab, becomes_true, css, wait }
 import ./browsing {
-  drawn_at, first_dive, hook, open_bottle, pass, refusal, squeeze_for, steady, text_of,
+  all_whereabouts, drawn_at, first_dive, hook, open_bottle, pass, refusal, squeeze_for, steady,
+  text_of, whereabouts,
 }
 
 with test_tabs
@@ -145,7 +146,7 @@ test "a finger that's squeezing, wherever it is, leaves another free to drag or 
   tab.finger_down(css("#scene"), 340.0, 230.0, finger: 2)
   tab.finger_move(css("#scene"), 460.0, 230.0, finger: 2)
   tab.finger_up(finger: 2)
-  expect tab.texts(css(".whereabouts"))[1] == "Falling"
+  expect whereabouts(tab, :lantern) == "Falling"
   expect text_of(tab, "#verdict b, #over") == "Juno is floating. | Over the park" and is_held(tab)
 }
 
@@ -190,7 +191,7 @@ test "a squeeze that lands on a rising ornament doesn't drop it when its diver r
   wait(1s)
   expect text_of(tab, "#squeeze, #verdict b") == "10 kPa | Mabel is floating."
   tab.pointer_up()
-  expect tab.texts(css(".whereabouts"))[0] == "On Mabel’s hook"
+  expect whereabouts(tab, :cat) == "On Mabel’s hook"
 }
 
 test "a press that has been squeezing the bottle moves, hooks and drops nothing" {
@@ -204,7 +205,7 @@ test "a press that has been squeezing the bottle moves, hooks and drops nothing"
   expect text_of(tab, "#squeeze, #verdict b") == "10 kPa | Mabel is floating."
   drop(tab)
   expect drawn_at(tab, "#diver-mabel").0 == 1 and drawn_at(tab, "#diver-pip").0 == 0
-  expect tab.texts(css(".whereabouts"))[0] == "On Mabel’s hook"
+  expect whereabouts(tab, :cat) == "On Mabel’s hook"
 }
 
 test "tapping a diver only chooses it, and tapping its ornament drops that even on the bottom" {
@@ -216,7 +217,7 @@ test "tapping a diver only chooses it, and tapping its ornament drops that even 
   drag(tab, (400.0, 765.0), (400.0, 765.0))
   drop(tab)
   expect text_of(tab, "#verdict b") == "Bruno is rising."
-  expect tab.texts(css(".whereabouts"))[3] == "By the bakery"
+  expect whereabouts(tab, :bell) == "By the bakery"
 }
 
 fn click_at(tab: BrowserTab, x: F64, y: F64) {
@@ -234,12 +235,12 @@ test "on a crowded street, a click on the loose horse drops nothing, and one on 
   wait(10s)
 
   // The middles of the bell, the cat and the horse are at 400, 445 and 475.
-  places = tab.texts(css(".whereabouts"))
+  places = all_whereabouts(tab)
   click_at(tab, 472.0, 762.0)
-  expect tab.texts(css(".whereabouts")) == places
+  expect all_whereabouts(tab) == places
   click_at(tab, 418.5, 783.0)
-  expect tab.texts(css(".whereabouts"))[3] == "By the bakery"
-  expect tab.texts(css(".whereabouts"))[0] == "On Mabel’s hook"
+  expect whereabouts(tab, :bell) == "By the bakery"
+  expect whereabouts(tab, :cat) == "On Mabel’s hook"
   expect text_of(tab, "#home-count") == "0 of 5 home"
 }
 
@@ -251,9 +252,9 @@ test "a tap doesn't drop an ornament that came onto the hook while the finger wa
   tab.finger_down(css("#scene"), 220.0, 305.0)
   tab.press("x")
   if each(true, false) { pass(tab, "Otto", "Mabel") } else { hook(tab, "Otto", "Mabel") }
-  held = tab.texts(css(".whereabouts"))[1]
+  held = whereabouts(tab, :lantern)
   tab.finger_up()
-  expect held.starts_with("On ") and tab.texts(css(".whereabouts"))[1] == held
+  expect held.starts_with("On ") and whereabouts(tab, :lantern) == held
 }
 
 test "only the main button chooses a diver" {

@@ -2,8 +2,8 @@ import json
 import random
 import test_tabs { BrowserTab, css, open_tab, role, wait }
 import ./browsing {
-  Input, canceled, first_dive, flooding, hook, inn_lit, open_bottle, perform, starting_over, steady,
-  text_of,
+  Input, all_whereabouts, canceled, first_dive, flooding, hook, inn_lit, open_bottle, perform,
+  starting_over, steady, text_of,
 }
 import ./rules/bottle { Bottle }
 import ./rules/diver { Name }
@@ -18,7 +18,7 @@ test "a building that has been lit is still lit after a reload" {
 
 // Where each ornament and diver is, who's hooked to whom, and how each is trimmed.
 fn all_that_was_made(tab: BrowserTab) -> List<Text> {
-  var facts = tab.texts(css(".whereabouts"))
+  var facts = all_whereabouts(tab)
   for name in Name.all {
     tab.click(role(:tab, name.label))
     facts += [text_of(tab, "#depth, #verdict b, #over"), tab.value("Trim the bubble")]

@@ -1,17 +1,8 @@
 import ./rules/diver { Diver, Name }
-import ./rules/playing { after_first_dive, hold, left_alone, squeezed }
+import ./rules/playing { after_first_dive, balanced, hold, left_alone, squeezed }
 import ./rules/water { Squeeze, Temperature }
 
 fn verdict(team: Team, water: Water) -> Text { "{headline(team, water)} {reason(team, water)}" }
-
-// The gentlest squeeze at which a team displaces exactly its load.
-fn balanced(team: Team) -> Water {
-  for squeeze in 0..=60_000 {
-    if team.lift(Water { squeeze }) == 0 { return Water { squeeze } }
-  }
-
-  panic("no squeeze balances this team")
-}
 
 test "a diver that displaces exactly its load is never said to rise or sink" {
   var bottle = Bottle()

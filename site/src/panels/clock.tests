@@ -1,7 +1,7 @@
 import test_tabs { BrowserTab, css, role, wait }
 import ../browsing {
-  Input, canceled, chosen, diver_depths, drawn_at, first_dive, flooding, hook, inn_lit, open_bottle,
-  pass, perform, refusal, starting_over, steady, text_of,
+  Input, all_whereabouts, canceled, chosen, diver_depths, drawn_at, first_dive, flooding, hook,
+  inn_lit, open_bottle, pass, perform, refusal, starting_over, steady, text_of, whereabouts,
 }
 
 with test_tabs
@@ -163,7 +163,7 @@ test "the past shows the old avenue but not the old guide, and a reload comes ba
   wait(1s)
   expect text_of(tab, ".building.lit, #over, #found-count, #home-count")
     == "Over the town hall | 4 of 9 discovered | 0 of 5 home"
-  expect tab.texts(css(".whereabouts"))[1] == "By the town hall"
+  expect whereabouts(tab, :lantern) == "By the town hall"
 
   tab.click("Slow motion")
   tab.reload()
@@ -263,7 +263,7 @@ test "five minutes after the first dive, its thirteen turning points can be visi
   expect story(tab)
     == "Pip leaves the top at 12.2 kPa, because the squeeze shrank his bubble. Now he pushes aside 1,499 mg of water, less than his load of 1,500 mg."
   expect text_of(tab, "#story small, #load, #displaced") == "1 of 13 | 1,500 mg | 1,499 mg"
-  expect tab.texts(css(".whereabouts")).all(place => place.starts_with("By the"))
+  expect all_whereabouts(tab).all(place => place.starts_with("By the"))
 
   // Mabel and Otto leave the bottom in the same step.
   expected = [
@@ -352,9 +352,9 @@ test "when Pip is passed the postbox, the turning point says that its weight san
   tab.click("Previous")
   expect text_of(tab, "#story")
     == "14 of 14 Pip leaves the top, because a friend’s ornament was added to his load. Now he pushes aside 1,607 mg of water, less than his load of 1,950 mg."
-  expect tab.texts(css(".whereabouts"))[2] == "On Pip’s hook"
+  expect whereabouts(tab, :postbox) == "On Pip’s hook"
   tab.click("Previous")
-  expect tab.texts(css(".whereabouts"))[2] == "On Juno’s hook"
+  expect whereabouts(tab, :postbox) == "On Juno’s hook"
 }
 
 fn unhook_otto_at(kilopascals: Str) -> BrowserTab {

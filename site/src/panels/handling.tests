@@ -1,7 +1,7 @@
 import test_tabs { css, role, wait }
 import ../browsing {
   chosen, diver_depths, drawn_at, first_dive, hook, lantern_over_inn, open_bottle, pass,
-  squeeze_for, steady, text_of,
+  squeeze_for, steady, text_of, whereabouts,
 }
 
 with test_tabs
@@ -54,12 +54,11 @@ test "the inn lights up once its lantern has landed there" {
   tab = lantern_over_inn()
   expect text_of(tab, "#over") == "Over the inn"
   tab.click("Let go of the lantern")
-  expect tab.texts(css(".whereabouts"))[1] == "Falling" and tab.count(css(".building.lit")) == 0
+  expect whereabouts(tab, :lantern) == "Falling" and tab.count(css(".building.lit")) == 0
   expect tab.is_disabled("Nothing to let go of")
 
   wait(4s)
-  expect tab.texts(css(".whereabouts"))[1] == "Home"
-    and drawn_at(tab, "#ornament-lantern") == (0, 91)
+  expect whereabouts(tab, :lantern) == "Home" and drawn_at(tab, "#ornament-lantern") == (0, 91)
   expect text_of(tab, ".building.lit") == "inn" and text_of(tab, "#home-count") == "1 of 5 home"
 }
 
@@ -143,7 +142,7 @@ test "before any dive, nobody has anything to pass, whether or not the clock is 
 test "Pip can just carry Mabel's cat, and still has it after a reload" {
   tab = first_dive()
   pass(tab, "Mabel", "Pip")
-  expect chosen(tab) == "Pip" and tab.texts(css(".whereabouts"))[0] == "On Pip’s hook"
+  expect chosen(tab) == "Pip" and whereabouts(tab, :cat) == "On Pip’s hook"
   expect text_of(tab, "#load, #displaced") == "1,600 mg | 1,608 mg"
   wait(10s)
   expect text_of(tab, "#verdict b, #sinks-at") == "Pip is floating. | Sinks at 1 kPa"
@@ -152,7 +151,7 @@ test "Pip can just carry Mabel's cat, and still has it after a reload" {
   expect text_of(tab, "#load, #sinks-at") == "2,000 mg | Sinks at 23 kPa"
 
   tab.reload()
-  expect tab.texts(css(".whereabouts"))[0] == "On Pip’s hook"
+  expect whereabouts(tab, :cat) == "On Pip’s hook"
 }
 
 test "Pip takes Juno's postbox, and sinks with it" {
@@ -236,10 +235,10 @@ test "the keyboard can open the menu of passes, and then leave it or choose" {
   expect tab.texts(role(:menuitem)) == ["Pip"]
   tab.press("escape")
   expect tab.count(role(:menu)) == 0 and tab.is_focused("Pass it to…")
-  expect chosen(tab) == "Mabel" and tab.texts(css(".whereabouts"))[0] == "On Mabel’s hook"
+  expect chosen(tab) == "Mabel" and whereabouts(tab, :cat) == "On Mabel’s hook"
 
   for key in ["enter", "enter"] { tab.press(key) }
-  expect chosen(tab) == "Pip" and tab.texts(css(".whereabouts"))[0] == "On Pip’s hook"
+  expect chosen(tab) == "Pip" and whereabouts(tab, :cat) == "On Pip’s hook"
   expect tab.is_focused("Pass it to…")
 }
 

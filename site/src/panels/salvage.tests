@@ -1,5 +1,5 @@
 import test_tabs { css, wait }
-import ../browsing { drawn_at, open_bottle, squeeze_for, text_of }
+import ../browsing { all_whereabouts, drawn_at, open_bottle, squeeze_for, text_of }
 
 with test_tabs
 
@@ -17,7 +17,7 @@ test "the list and the picture agree on where each ornament is" {
 
   squeeze_for(tab, 15s)
   wait(20s)
-  expect tab.texts(css(".whereabouts"))
+  expect all_whereabouts(tab)
     == ["On Mabel’s hook", "On Otto’s hook", "On Juno’s hook", "On Bruno’s hook", "By the park"]
   expect Ornament.all.map(ornament => drawn_at(tab, "#ornament-{ornament.name}"))
     == [(1, 14), (2, 14), (3, 14), (4, 91), (5, 91)]

@@ -1,7 +1,7 @@
 import test_tabs { BrowserTab, css, role, wait }
 import ../browsing {
-  canceled, diver_depths, drawn_at, first_dive, flooding, hook, open_bottle, perform, squeeze_for,
-  starting_over, steady, text_of,
+  all_whereabouts, canceled, diver_depths, drawn_at, first_dive, flooding, hook, open_bottle,
+  perform, squeeze_for, starting_over, steady, text_of,
 }
 import ../rules/avenue { Ornament }
 
@@ -18,7 +18,7 @@ test "a new flood asks first, and then resets the bottle but not the guide" {
   wait(4s)
   expect diver_depths(tab) == [0, 0, 0, 0, 0]
   expect text_of(tab, "#squeeze, #temperature") == "0 kPa | 20 °C"
-  expect tab.texts(css(".whereabouts")).count(place => place.starts_with("By the")) == 5
+  expect all_whereabouts(tab).count(place => place.starts_with("By the")) == 5
   expect text_of(tab, "#found-count") == "3 of 9 discovered"
 }
 

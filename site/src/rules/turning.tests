@@ -1,5 +1,5 @@
 import random
-import ./playing { after_first_dive, hold, left_alone, run, squeezed }
+import ./playing { after_first_dive, balanced, hold, left_alone, run, squeezed }
 import ./timeline { Handling, Timeline }
 import ./water { Step, warm_water, warmest }
 
@@ -161,22 +161,13 @@ test "a chain turns as one, and unhooking is a turning point only for whoever th
   expect turns(timeline) == [:sets_off(:pip, :from_top, [:hooking]), :catches(:mabel, :horse)]
 }
 
-// The least squeeze in which a team balances exactly, to the pascal.
-fn balancing(team: Team) -> Water {
-  for squeeze in 0..=60_000 {
-    if team.lift(Water { squeeze }) == 0 { return Water { squeeze } }
-  }
-
-  panic("no squeeze balances it")
-}
-
 test "any freed diver that has only hovered makes no turning point as it sets off, up or down" {
   (name, change) = (Name.all[each(0..4)], each(-1000, 1000))
   var bottle = Bottle()
   bottle.hook(bottle.lane_of(name), :bakery)
   var freed = copy bottle
   freed.unhook(:bakery)
-  water = balancing(freed.team_of(name))
+  water = balanced(freed.team_of(name))
 
   var timeline = settled(bottle, water)
   timeline.handle(:unhook(:bakery))
@@ -190,7 +181,7 @@ test "any freed diver that has only hovered makes no turning point as it sets of
 test "nor is a diver who has hovered since letting go on the street said to leave the bottom" {
   var freed = after_first_dive()
   freed.let_go(:bakery)
-  water = balancing(freed.team_of(:bruno))
+  water = balanced(freed.team_of(:bruno))
 
   var timeline = settled(after_first_dive(), water)
   timeline.handle(:let_go(:bakery))
