@@ -2,6 +2,8 @@ import test_tabs { BrowserTab, becomes_true, css, role, wait }
 import ./browsing {
   diver_depths, drawn_at, first_dive, hook, open_bottle, squeeze_for, steady, text_of,
 }
+import ./pointing { touch }
+import ./spots
 
 with test_tabs
 
@@ -63,8 +65,8 @@ test "moving the focus away ends a key's squeeze" {
 
 test "the bottle stays squeezed until the last finger leaves it, or the touch is interrupted" {
   tab = open_bottle()
-  tab.finger_down(css("#scene"), 200.0, 500.0, finger: 1)
-  tab.finger_down(css("#scene"), 400.0, 500.0, finger: 2)
+  touch(tab, spots.open_water, finger: 1)
+  touch(tab, spots.water_over(:bakery), finger: 2)
   tab.finger_up(finger: 1)
   wait(7s)
   expect text_of(tab, "#squeeze") == "60 kPa"

@@ -3,65 +3,56 @@ import ./browsing {
   all_whereabouts, drawn_at, first_dive, hook, open_bottle, pass, refusal, squeeze_for, steady,
   text_of, whereabouts,
 }
+import ./pointing { click_at, drag, mouse_down, move_finger, release, touch }
+import ./spots { Spot }
 
 with test_tabs
 
-fn drag(tab: BrowserTab, from: (F64, F64), to: (F64, F64)) {
-  tab.point_at(css("#scene"), from.0, from.1)
-  tab.pointer_down()
-  tab.point_at(css("#scene"), to.0, to.1)
-}
-
-fn drop(tab: BrowserTab) {
-  tab.pointer_up()
-  wait(2s)
-}
-
 test "dragging a diver along the top swaps it with another, and doesn't squeeze" {
   tab = open_bottle()
-  drag(tab, (280.0, 230.0), (165.0, 240.0))
+  drag(tab, spots.otto, spots.shifted(spots.pip, 5.0, 10.0))
   wait(1s)
   expect text_of(tab, "#label, #squeeze") == "Move over the inn | 0 kPa"
-  drop(tab)
+  release(tab)
   expect drawn_at(tab, "#diver-otto") == (0, 0) and drawn_at(tab, "#diver-pip") == (2, 0)
   expect text_of(tab, "#verdict b") == "Otto is floating." and tab.count(css(".outline")) == 0
 }
 
 test "dragging a diver under another hooks them together" {
   tab = open_bottle()
-  drag(tab, (280.0, 230.0), (400.0, 320.0))
+  drag(tab, spots.otto, spots.shifted(spots.bruno, 0.0, 90.0))
   expect text_of(tab, "#label") == "Hook under Bruno"
-  drop(tab)
+  release(tab)
   expect drawn_at(tab, "#diver-otto") == (4, 14)
   expect text_of(tab, ".name-tag") == "Pip | Mabel | Juno | Bruno +1"
 
-  drag(tab, (160.0, 230.0), (400.0, 400.0))
+  drag(tab, spots.pip, spots.water_over(:bakery))
   expect text_of(tab, "#label") == "Hook under Otto"
 }
 
 test "a diver that's dropped outside the bottle stays where it was" {
   tab = open_bottle()
-  drag(tab, (280.0, 230.0), each((580.0, 230.0), (460.0, 20.0)))
-  drop(tab)
+  drag(tab, spots.otto, each(spots.right_of_bottle, spots.above_bottle))
+  release(tab)
   expect drawn_at(tab, "#diver-otto") == (2, 0)
 }
 
 test "a diver that sinks during a drag slips out of it" {
   tab = open_bottle()
   tab.type(steady, "20")
-  drag(tab, (160.0, 230.0), (460.0, 230.0))
+  drag(tab, spots.pip, spots.top_of(:park))
   expect tab.count(css(".outline")) == 1
   wait(3s)
   expect tab.count(css(".outline")) == 0
-  drop(tab)
+  release(tab)
   expect drawn_at(tab, "#diver-pip").0 == 0
 }
 
 test "a second finger can't take over a drag, and an interrupted one moves nobody" {
   tab = open_bottle()
-  tab.finger_down(css("#scene"), 160.0, 230.0)
-  tab.finger_move(css("#scene"), 460.0, 230.0)
-  tab.finger_down(css("#scene"), 280.0, 230.0, finger: 2)
+  touch(tab, spots.pip)
+  move_finger(tab, spots.top_of(:park))
+  touch(tab, spots.otto, finger: 2)
   tab.finger_up(finger: 2)
   expect text_of(tab, "#label") == "Move over the park"
   tab.cancel_touch()
@@ -80,19 +71,19 @@ fn all_down() -> BrowserTab {
 test "two thumbs on sunken divers squeeze until the second has left" {
   set_time_limit(120s)
   tab = all_down()
-  tab.finger_down(css("#scene"), 160.0, 740.0, finger: 1)
-  tab.finger_down(css("#scene"), 400.0, 690.0, finger: 2)
+  touch(tab, spots.sunken_pip, finger: 1)
+  touch(tab, spots.sunken_bruno, finger: 2)
   tab.type(steady, "0")
   tab.finger_up(finger: 1)
   wait(2s)
   expect text_of(tab, "#squeeze") == "60 kPa"
 }
 
-type Holder = finger_at(F64, F64) | finger_on_button | key(Text)
+type Holder = finger_at(Spot) | finger_on_button | key(Text)
 
 fn Holder.press(self, tab: BrowserTab, finger: Int) {
   match self {
-    :finger_at(x, y) => tab.finger_down(css("#scene"), x, y, finger: finger)
+    :finger_at(spot) => touch(tab, spot, finger: finger)
     :finger_on_button => tab.finger_down("Hold to squeeze", 40.0, 20.0, finger: finger)
     :key(name) => tab.key_down(name)
   }
@@ -107,14 +98,13 @@ fn is_held(tab: BrowserTab) -> Bool { tab.count(css(".squeeze.held")) == 1 }
 test "whichever two things are holding the bottle, it's squeezed until both have let go" {
   set_time_limit(120s)
 
-  // The fingers are on open water, on Pip, on Bruno and on the bell. They aren't paired with the
-  // button's keys, since a touch takes the focus from it.
+  // The fingers aren't paired with the button's keys, since a touch takes the focus from it.
   holders: List<Holder> = each(
     [
-      :finger_at(280.0, 400.0),
-      :finger_at(160.0, 740.0),
-      :finger_at(400.0, 690.0),
-      :finger_at(400.0, 765.0),
+      :finger_at(spots.open_water),
+      :finger_at(spots.sunken_pip),
+      :finger_at(spots.sunken_bruno),
+      :finger_at(spots.brunos_bell),
       :finger_on_button,
       :key("s"),
     ],
@@ -138,13 +128,11 @@ test "whichever two things are holding the bottle, it's squeezed until both have
 test "a finger that's squeezing, wherever it is, leaves another free to drag or to tap" {
   set_time_limit(120s)
   tab = first_dive()
-
-  // It's on open water, on Bruno or on the bell.
-  tab.finger_down(css("#scene"), 400.0, each(400.0, 690.0, 765.0), finger: 1)
-  tab.finger_down(css("#scene"), 280.0, 305.0, finger: 2)
+  touch(tab, each(spots.water_over(:bakery), spots.sunken_bruno, spots.brunos_bell), finger: 1)
+  touch(tab, spots.ottos_lantern, finger: 2)
   tab.finger_up(finger: 2)
-  tab.finger_down(css("#scene"), 340.0, 230.0, finger: 2)
-  tab.finger_move(css("#scene"), 460.0, 230.0, finger: 2)
+  touch(tab, spots.juno, finger: 2)
+  move_finger(tab, spots.top_of(:park), finger: 2)
   tab.finger_up(finger: 2)
   expect whereabouts(tab, :lantern) == "Falling"
   expect text_of(tab, "#verdict b, #over") == "Juno is floating. | Over the park" and is_held(tab)
@@ -153,11 +141,11 @@ test "a finger that's squeezing, wherever it is, leaves another free to drag or 
 test "dragging an ornament carries its diver along, and tapping it lets it go" {
   set_time_limit(120s)
   tab = first_dive()
-  drag(tab, (280.0, 305.0), (160.0, 305.0))
-  drop(tab)
+  drag(tab, spots.ottos_lantern, spots.hook_over(:inn))
+  release(tab)
   expect drawn_at(tab, "#ornament-lantern") == (0, 14)
-  drag(tab, (160.0, 305.0), (163.0, 307.0))
-  drop(tab)
+  drag(tab, spots.hook_over(:inn), spots.shifted(spots.hook_over(:inn), 3.0, 2.0))
+  release(tab)
   wait(2s)
   expect text_of(tab, ".building.lit") == "inn"
 }
@@ -165,13 +153,15 @@ test "dragging an ornament carries its diver along, and tapping it lets it go" {
 test "a squeeze that happens to land on a sunken ornament is still a squeeze, and drops nothing" {
   set_time_limit(120s)
   tab = first_dive()
-  tab.point_at(css("#scene"), 400.0, 765.0)
-  tab.pointer_down()
+  mouse_down(tab, spots.brunos_bell)
   wait(7s)
   expect text_of(tab, "#squeeze") == "60 kPa"
-  drop(tab)
+  release(tab)
   expect text_of(tab, "#squeeze, #verdict b") == "0 kPa | Bruno is stuck."
 }
+
+const rising_mabel = spots.over(:post_office, 290.0)
+const rising_cat = spots.over(:post_office, 350.0)
 
 // Pip is back at the top. Mabel is on her way with the cat, and has a few centimeters to go.
 fn nearly_back() -> BrowserTab {
@@ -186,8 +176,7 @@ fn nearly_back() -> BrowserTab {
 test "a squeeze that lands on a rising ornament doesn't drop it when its diver reaches the top" {
   set_time_limit(120s)
   tab = nearly_back()
-  tab.point_at(css("#scene"), 220.0, 350.0)
-  tab.pointer_down()
+  mouse_down(tab, rising_cat)
   wait(1s)
   expect text_of(tab, "#squeeze, #verdict b") == "10 kPa | Mabel is floating."
   tab.pointer_up()
@@ -198,12 +187,16 @@ test "a press that has been squeezing the bottle moves, hooks and drops nothing"
   set_time_limit(120s)
   tab = nearly_back()
 
-  // It lands on Mabel or on the cat, and then stays, or slides to Pip's place or under his hook.
-  start = (220.0, each(290.0, 350.0))
-  drag(tab, start, each(start, (160.0, start.1 - 60.0), (160.0, start.1 + 30.0)))
+  // It stays where it landed, or slides to Pip's place or under his hook.
+  start = each(rising_mabel, rising_cat)
+  drag(
+    tab,
+    start,
+    each(start, spots.shifted(start, -60.0, -60.0), spots.shifted(start, -60.0, 30.0)),
+  )
   wait(1s)
   expect text_of(tab, "#squeeze, #verdict b") == "10 kPa | Mabel is floating."
-  drop(tab)
+  release(tab)
   expect drawn_at(tab, "#diver-mabel").0 == 1 and drawn_at(tab, "#diver-pip").0 == 0
   expect whereabouts(tab, :cat) == "On Mabel’s hook"
 }
@@ -211,18 +204,13 @@ test "a press that has been squeezing the bottle moves, hooks and drops nothing"
 test "tapping a diver only chooses it, and tapping its ornament drops that even on the bottom" {
   set_time_limit(120s)
   tab = first_dive()
-  drag(tab, (400.0, 690.0), (400.0, 690.0))
-  drop(tab)
+  mouse_down(tab, spots.sunken_bruno)
+  release(tab)
   expect text_of(tab, "#verdict b") == "Bruno is stuck."
-  drag(tab, (400.0, 765.0), (400.0, 765.0))
-  drop(tab)
+  mouse_down(tab, spots.brunos_bell)
+  release(tab)
   expect text_of(tab, "#verdict b") == "Bruno is rising."
   expect whereabouts(tab, :bell) == "By the bakery"
-}
-
-fn click_at(tab: BrowserTab, x: F64, y: F64) {
-  drag(tab, (x, y), (x, y))
-  drop(tab)
 }
 
 test "on a crowded street, a click on the loose horse drops nothing, and one on the bell drops that" {
@@ -235,10 +223,14 @@ test "on a crowded street, a click on the loose horse drops nothing, and one on 
   wait(10s)
 
   // The middles of the bell, the cat and the horse are at 400, 445 and 475.
+  on_horse = (472.0, 762.0)
+  on_bells_rim = (418.5, 783.0)
   places = all_whereabouts(tab)
-  click_at(tab, 472.0, 762.0)
+  click_at(tab, on_horse)
+  wait(2s)
   expect all_whereabouts(tab) == places
-  click_at(tab, 418.5, 783.0)
+  click_at(tab, on_bells_rim)
+  wait(2s)
   expect whereabouts(tab, :bell) == "By the bakery"
   expect whereabouts(tab, :cat) == "On Mabel’s hook"
   expect text_of(tab, "#home-count") == "0 of 5 home"
@@ -247,9 +239,7 @@ test "on a crowded street, a click on the loose horse drops nothing, and one on 
 test "a tap doesn't drop an ornament that came onto the hook while the finger was down" {
   set_time_limit(120s)
   tab = first_dive()
-
-  // The finger is on Mabel's cat.
-  tab.finger_down(css("#scene"), 220.0, 305.0)
+  touch(tab, spots.mabels_cat)
   tab.press("x")
   if each(true, false) { pass(tab, "Otto", "Mabel") } else { hook(tab, "Otto", "Mabel") }
   held = whereabouts(tab, :lantern)
@@ -261,7 +251,7 @@ test "only the main button chooses a diver" {
   tab = open_bottle()
   tab.right_click(css("#diver-otto"))
   expect text_of(tab, "#verdict b") == "Pip is floating."
-  drag(tab, (280.0, 230.0), (280.0, 230.0))
+  mouse_down(tab, spots.otto)
   expect text_of(tab, "#verdict b") == "Otto is floating."
 }
 
@@ -270,20 +260,20 @@ test "while the clock is stopped a tap chooses a diver, and any other press is r
   tab = first_dive()
   before = tab.stored(:local, "bottle")
   tab.press("p")
-  for (point, verdict) in [
-    ((400.0, 690.0), "Bruno is stuck."), ((280.0, 230.0), "Otto is floating."),
+  for (spot, verdict) in [
+    (spots.sunken_bruno, "Bruno is stuck."),
+    (spots.otto, "Otto is floating."),
   ] {
-    drag(tab, point, point)
-    tab.pointer_up()
+    click_at(tab, spot)
     expect text_of(tab, "#verdict b") == verdict and not tab.is_visible(refusal)
   }
 
-  // These hold open water, Bruno and the lantern, and drag Otto to the park.
+  // The first three keep still, and the last is a drag.
   for (from, to) in [
-    ((280.0, 400.0), (280.0, 400.0)),
-    ((400.0, 690.0), (400.0, 690.0)),
-    ((280.0, 305.0), (280.0, 305.0)),
-    ((280.0, 230.0), (460.0, 230.0)),
+    (spots.open_water, spots.open_water),
+    (spots.sunken_bruno, spots.sunken_bruno),
+    (spots.ottos_lantern, spots.ottos_lantern),
+    (spots.otto, spots.top_of(:park)),
   ] {
     drag(tab, from, to)
     wait(600ms)
@@ -316,7 +306,7 @@ test "a press on a name chooses that diver, even one that's down, and doesn't sq
   }
 
   // The park's lane is empty, so there's no name over it.
-  drag(tab, (460.0, 172.0), (460.0, 172.0))
+  mouse_down(tab, spots.name_over(:park))
   expect is_held(tab)
   tab.pointer_up()
 

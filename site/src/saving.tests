@@ -5,8 +5,10 @@ import ./browsing {
   Input, all_whereabouts, canceled, first_dive, flooding, hook, inn_lit, open_bottle, perform,
   starting_over, steady, text_of,
 }
+import ./pointing { click_at }
 import ./rules/bottle { Bottle }
 import ./rules/diver { Name }
+import ./spots
 
 with test_tabs
 
@@ -209,26 +211,25 @@ test "nothing else that's done in a tab replaces newer play" {
   expect saved(tab) == newer and saved_trim(tab, :juno) == 141 and not has_its_water_saved(tab)
 }
 
-fn press(tab: BrowserTab, x: F64, y: F64, time: Duration) {
-  tab.point_at(css("#scene"), x, y)
-  tab.pointer_down()
-  wait(time)
-  tab.pointer_up()
-}
-
 test "a press in the picture is playing if it's meant to squeeze, and not if it chooses a diver" {
   set_time_limit(120s)
   tab = overtaken()
+  for spot in [spots.mabel, spots.name_over(:bakery), spots.sunken_bruno] {
+    click_at(tab, spot, lasting: 200ms)
+  }
 
-  // These tap Mabel, Bruno's name and Bruno on the street, and hold him with the clock stopped.
-  for (x, y) in [(220.0, 230.0), (400.0, 172.0), (400.0, 690.0)] { press(tab, x, y, 200ms) }
   tab.press("p")
-  press(tab, 400.0, 690.0, 600ms)
+  click_at(tab, spots.sunken_bruno, lasting: 600ms)
   tab.press("p")
   wait(1s)
   expect saved_trim(tab, :juno) == 141
 
-  if each(true, false) { press(tab, 280.0, 500.0, 0s) } else { press(tab, 400.0, 690.0, 600ms) }
+  if each(true, false) {
+    click_at(tab, spots.open_water)
+  } else {
+    click_at(tab, spots.sunken_bruno, lasting: 600ms)
+  }
+
   expect saved_trim(tab, :juno) == 140
 }
 

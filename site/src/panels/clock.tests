@@ -3,6 +3,8 @@ import ../browsing {
   Input, all_whereabouts, canceled, chosen, diver_depths, drawn_at, first_dive, flooding, hook,
   inn_lit, open_bottle, pass, perform, refusal, starting_over, steady, text_of, whereabouts,
 }
+import ../pointing { click_at, drag }
+import ../spots
 
 with test_tabs
 
@@ -130,13 +132,9 @@ test "a stopped dive outlasts a minute of meddling, and carries on from the pres
   wait(3s)
   tab.click("Stop the clock")
   wait(1m)
-  for (from, to) in [((280.0, 400.0), (280.0, 400.0)), ((400.0, 230.0), (460.0, 230.0))] {
-    tab.point_at(css("#scene"), from.0, from.1)
-    tab.pointer_down()
-    tab.point_at(css("#scene"), to.0, to.1)
-    tab.pointer_up()
-  }
-
+  click_at(tab, spots.open_water)
+  drag(tab, spots.bruno, spots.top_of(:park))
+  tab.pointer_up()
   tab.press("w")
   tab.type(steady, "50")
   wait(2s)

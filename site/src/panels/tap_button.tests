@@ -1,5 +1,7 @@
 import test_tabs { BrowserTab, css, wait }
 import ../browsing { open_on_phone, text_of }
+import ../pointing { touch }
+import ../spots
 
 with test_tabs
 
@@ -13,7 +15,7 @@ test "a second finger stops the clock while the first is on the water" {
   set_time_limit(120s)
   tab = open_on_phone()
   wait(1s)
-  tab.finger_down(css("#scene"), 310.0, 500.0)
+  touch(tab, spots.open_water)
   wait(2s)
   tap_with_second_finger(tab, "Stop the clock")
   wait(2s)
@@ -59,10 +61,10 @@ test "a tap acts exactly once, wherever another finger is and whenever that come
   set_time_limit(120s)
   button = each(".stop", ".slow", ".warm")
   tab = open_on_phone()
-
-  // The other finger is on the water, on Otto or on the button that squeezes.
-  for (other, x, y) in [
-    ("#scene", 310.0, 500.0), ("#scene", 280.0, 230.0), (".squeeze", 9.0, 9.0),
+  for (other, (x, y)) in [
+    ("#scene", spots.open_water),
+    ("#scene", spots.otto),
+    (".squeeze", (9.0, 9.0)),
   ] {
     for order in orders {
       // The first tap is on the button's icon, which may be redrawn, and the second is beside it.
@@ -96,7 +98,7 @@ test "a finger that slides off a button, scrolls from it or is interrupted does 
   set_time_limit(120s)
   button = each(".stop", ".slow", ".warm")
   tab = open_on_phone()
-  tab.finger_down(css("#scene"), 310.0, 500.0, finger: 2)
+  touch(tab, spots.open_water, finger: 2)
   tab.finger_down(css(button), 40.0, 19.0)
   tab.finger_move(css(button), 40.0, -60.0)
   tab.finger_up()
