@@ -106,6 +106,16 @@ pub fn pass(tab: BrowserTab, giver: Str, taker: Str) {
   tab.click(role(:menuitem, taker))
 }
 
+// Under a steady 30 kPa he then hovers, and under any more he sinks.
+pub fn unhook_otto_at(kilopascals: Str) -> BrowserTab {
+  tab = open_bottle()
+  hook(tab, "Otto", "Bruno")
+  tab.type(steady, kilopascals)
+  wait(10s)
+  tab.click("Unhook Otto")
+  tab
+}
+
 pub fn open_on_phone() -> BrowserTab {
   tab = open_blank_tab()
   tab.add_touch_screen()

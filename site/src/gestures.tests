@@ -3,7 +3,7 @@ import ./browsing {
   all_whereabouts, drawn_at, first_dive, hook, open_bottle, pass, refusal, squeeze_for, steady,
   text_of, whereabouts,
 }
-import ./pointing { click_at, drag, mouse_down, move_finger, release, touch }
+import ./pointing { click_at, drag, mouse_down, move_finger, move_mouse, release, touch }
 import ./spots { Spot }
 
 with test_tabs
@@ -35,6 +35,31 @@ test "a diver that's dropped outside the bottle stays where it was" {
   drag(tab, spots.otto, each(spots.right_of_bottle, spots.above_bottle))
   release(tab)
   expect drawn_at(tab, "#diver-otto") == (2, 0)
+}
+
+test "a diver can't be dropped in a lane whose team is down, though the key takes it past" {
+  set_time_limit(120s)
+  tab = first_dive()
+  drag(tab, spots.juno, spots.top_of(:bakery))
+  expect tab.count(css(".outline")) == 1 and tab.count(css(".lane")) == 0
+  expect text_of(tab, "#label") == "Bruno needs warmth"
+  release(tab)
+  expect text_of(tab, "#verdict b, #over") == "Juno is floating. | Over the belfry"
+  tab.press("d")
+  expect text_of(tab, "#over") == "Over the park"
+}
+
+test "a drag outlasts a stop, and has no outline during it" {
+  set_time_limit(120s)
+  tab = first_dive()
+  drag(tab, spots.otto, spots.top_of(:park))
+  tab.press("p")
+  expect tab.count(css(".outline")) == 0
+  tab.press("p")
+  expect tab.count(css(".outline, .lane")) == 2 and text_of(tab, "#label") == "Move over the park"
+  tab.pointer_up()
+  expect text_of(tab, "#verdict b, #over") == "Otto is floating. | Over the park"
+  expect not tab.is_visible(refusal)
 }
 
 test "a diver that sinks during a drag slips out of it" {
@@ -148,6 +173,37 @@ test "dragging an ornament carries its diver along, and tapping it lets it go" {
   release(tab)
   wait(2s)
   expect text_of(tab, ".building.lit") == "inn"
+}
+
+test "an ornament that's dragged away and back isn't dropped" {
+  set_time_limit(120s)
+  tab = first_dive()
+  drag(tab, spots.mabels_cat, spots.shifted(spots.mabels_cat, 45.0, 0.0))
+  move_mouse(tab, spots.mabels_cat)
+  release(tab)
+  expect whereabouts(tab, :cat) == "On Mabel’s hook"
+  expect text_of(tab, "#over") == "Over the post office"
+}
+
+test "a press that keeps still on a floating ornament is a tap, however long it lasts" {
+  set_time_limit(120s)
+  tab = first_dive()
+  mouse_down(tab, spots.mabels_cat)
+  wait(2s)
+  expect text_of(tab, "#squeeze") == "0 kPa"
+  tab.pointer_up()
+  expect whereabouts(tab, :cat) == "Falling"
+}
+
+test "a quick swipe from a sunken ornament drops nothing, and is refused while the clock is stopped" {
+  set_time_limit(120s)
+  tab = first_dive()
+  for is_stopped in [false, true] {
+    if is_stopped { tab.press("p") }
+    drag(tab, spots.brunos_bell, spots.shifted(spots.brunos_bell, 20.0, 0.0))
+    tab.pointer_up()
+    expect whereabouts(tab, :bell) == "On Bruno’s hook" and tab.is_visible(refusal) == is_stopped
+  }
 }
 
 test "a squeeze that happens to land on a sunken ornament is still a squeeze, and drops nothing" {
@@ -292,6 +348,28 @@ test "while the clock is stopped a tap chooses a diver, and any other press is r
     wait(400ms)
     expect tab.stored(:local, "bottle") == before
     tab.press("p")
+  }
+}
+
+test "if the clock stops during a press, a tap on an ornament or a drag is refused, but no squeeze" {
+  set_time_limit(120s)
+  tab = first_dive()
+  for (from, to, time, is_refused) in [
+    (spots.ottos_lantern, spots.ottos_lantern, 0s, true),
+    (spots.brunos_bell, spots.brunos_bell, 0s, true),
+    (spots.otto, spots.top_of(:park), 0s, true),
+    (spots.otto, spots.otto, 0s, false),
+    (spots.open_water, spots.open_water, 0s, false),
+    (spots.brunos_bell, spots.brunos_bell, 600ms, false),
+    (spots.brunos_bell, spots.open_water, 600ms, false),
+  ] {
+    drag(tab, from, to)
+    tab.press("p")
+    wait(time)
+    tab.pointer_up()
+    expect tab.is_visible(refusal) == is_refused
+    tab.press("p")
+    expect becomes_true(2s, () => not tab.is_visible(refusal))
   }
 }
 

@@ -3,9 +3,9 @@ import random
 import test_tabs { BrowserTab, css, open_tab, role, wait }
 import ./browsing {
   Input, all_whereabouts, canceled, first_dive, flooding, hook, inn_lit, open_bottle, perform,
-  starting_over, steady, text_of,
+  refusal, starting_over, steady, text_of,
 }
-import ./pointing { click_at }
+import ./pointing { click_at, mouse_down }
 import ./rules/bottle { Bottle }
 import ./rules/diver { Name }
 import ./spots
@@ -231,6 +231,17 @@ test "a press in the picture is playing if it's meant to squeeze, and not if it 
   }
 
   expect saved_trim(tab, :juno) == 140
+}
+
+test "a hold on a sunken diver is playing before it lifts, even if the clock has stopped since" {
+  set_time_limit(120s)
+  tab = overtaken()
+  mouse_down(tab, spots.sunken_bruno)
+  if each(false, true) { tab.press("p") }
+  wait(400ms)
+  expect saved_trim(tab, :juno) == 141
+  wait(200ms)
+  expect saved_trim(tab, :juno) == 140 and not tab.is_visible(refusal)
 }
 
 // This is all that a tab leaves in its browser's storage, once Pip has been moved.

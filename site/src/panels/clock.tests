@@ -1,7 +1,8 @@
 import test_tabs { BrowserTab, css, role, wait }
 import ../browsing {
   Input, all_whereabouts, canceled, chosen, diver_depths, drawn_at, first_dive, flooding, hook,
-  inn_lit, open_bottle, pass, perform, refusal, starting_over, steady, text_of, whereabouts,
+  inn_lit, open_bottle, pass, perform, refusal, starting_over, steady, text_of, unhook_otto_at,
+  whereabouts,
 }
 import ../pointing { click_at, drag }
 import ../spots
@@ -65,6 +66,15 @@ test "a hold lasts through a stop, and one that has ended eases off only afterwa
   tab.click("Carry on")
   wait(1s)
   expect text_of(tab, "#squeeze") == "10 kPa"
+}
+
+test "a key that has held the button since before the stop isn't refused as it repeats" {
+  tab = open_bottle()
+  tab.focus("Hold to squeeze")
+  tab.key_down("enter")
+  tab.press("p")
+  tab.key_repeat("enter")
+  expect tab.is_visible("Carry on") and not tab.is_visible(refusal)
 }
 
 test "whatever is tried while the clock is stopped says why, and does nothing then or later" {
@@ -321,6 +331,47 @@ test "both of a phone's readings give the sentence's squeeze, for just as long a
   expect text_of(tab, readings) == "0 kPa | 0 kPa"
 }
 
+test "a squeeze too short to sink anybody can be played again, but has no turning point to visit" {
+  tab = open_bottle()
+  tab.key_down("s")
+  wait(1s)
+  expect text_of(tab, "#label") == "Keep holding…"
+  tab.key_up("s")
+  wait(2s)
+  expect text_of(tab, "#label") == "Press and hold to squeeze"
+  tab.click("Stop the clock")
+  expect text_of(tab, "#story") == "There are no turning points to visit."
+  expect tab.is_disabled("Previous") and tab.is_disabled("Next") and tab.is_enabled("Play it again")
+}
+
+test "when Pip is trimmed down under a steady squeeze, the turning point blames the trimming" {
+  tab = open_bottle()
+  tab.type(steady, "8")
+  wait(2s)
+  tab.type("Trim the bubble", "105")
+  wait(1s)
+  tab.click("Stop the clock")
+  tab.click("Previous")
+  expect text_of(tab, "#story")
+    == "1 of 1 Pip leaves the top, because trimming took away some of his air. Now he pushes aside 1,475 mg of water, less than his load of 1,500 mg."
+  expect text_of(tab, "#squeeze") == "8 kPa"
+}
+
+test "when two divers who only just float are hooked, the turning point blames the hooking" {
+  tab = open_bottle()
+  tab.click(role(:tab, "Mabel"))
+  tab.type("Trim the bubble", "112")
+  tab.type(steady, "12")
+  wait(3s)
+  expect text_of(tab, "#verdict b") == "Mabel is floating."
+  hook(tab, "Mabel", "Pip")
+  wait(1s)
+  tab.click("Stop the clock")
+  tab.click("Previous")
+  expect text_of(tab, "#story")
+    == "1 of 1 Pip and Mabel leave the top, because hooking took a bubble deeper, where it shrank. Together they push aside 3,488 mg of water, less than their load of 3,500 mg."
+}
+
 test "a landing at home is a turning point, which chooses nobody" {
   tab = inn_lit()
   tab.click("Juno")
@@ -353,15 +404,6 @@ test "when Pip is passed the postbox, the turning point says that its weight san
   expect whereabouts(tab, :postbox) == "On Pip’s hook"
   tab.click("Previous")
   expect whereabouts(tab, :postbox) == "On Juno’s hook"
-}
-
-fn unhook_otto_at(kilopascals: Str) -> BrowserTab {
-  tab = open_bottle()
-  hook(tab, "Otto", "Bruno")
-  tab.type(steady, kilopascals)
-  wait(10s)
-  tab.click("Unhook Otto")
-  tab
 }
 
 fn all_stories(tab: BrowserTab) -> List<Text> {

@@ -1,5 +1,5 @@
 import test_tabs { css, role, wait }
-import ../browsing { first_dive, open_bottle, squeeze_for, steady, text_of }
+import ../browsing { first_dive, open_bottle, squeeze_for, steady, text_of, unhook_otto_at }
 
 with test_tabs
 
@@ -48,4 +48,12 @@ test "the hovering lesson counts the seconds" {
   tab.type(steady, "13")
   wait(4700ms)
   expect text_of(tab, "#hover-clock") == "3 of 15 seconds"
+}
+
+test "a diver who hovers for fifteen seconds makes that discovery" {
+  tab = unhook_otto_at("30")
+  tab.click(role(:tab, "Hover like a fish"))
+  wait(16s)
+  expect tab.is_visible("Discovered: Hover like a fish")
+  expect text_of(tab, "#answer").starts_with("Slip down a little and the bubble shrinks")
 }

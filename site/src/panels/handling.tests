@@ -1,6 +1,6 @@
 import test_tabs { css, role, wait }
 import ../browsing {
-  chosen, diver_depths, drawn_at, first_dive, hook, lantern_over_inn, open_bottle, pass,
+  chosen, diver_depths, drawn_at, first_dive, hook, lantern_over_inn, open_bottle, pass, refusal,
   squeeze_for, steady, text_of, whereabouts,
 }
 
@@ -32,6 +32,17 @@ test "a diver that's down is out of reach" {
   wait(3s)
   expect controls.all(control => tab.is_disabled(control))
   expect text_of(tab, "#over") == "Over the inn, out of reach"
+}
+
+test "while the clock is stopped, even a sunken diver's controls can be tried, and say why not" {
+  tab = first_dive()
+  tab.click("Bruno")
+  controls = ["Hook under…", "Pass it to…", "Unhook", "Move left", "Move right", "Trim the bubble"]
+  expect controls.all(control => tab.is_disabled(control))
+  tab.click("Stop the clock")
+  expect controls.all(control => tab.is_enabled(control))
+  tab.click("Pass it to…")
+  expect tab.count(role(:menu)) == 0 and tab.is_visible(refusal)
 }
 
 test "a diver that warmth can't hold up at its depth isn't called too warm to sink" {
