@@ -33,7 +33,7 @@ task notice_long_press {
   run while @presses.any((_, press) => press.is_squeeze and not press.began_stopped)
 
   await sleep(longest_tap)
-  saving.note_play()
+  saving.note_play(play.present)
 }
 
 // Only an outline follows the pointer. The team itself goes on obeying the water until it's

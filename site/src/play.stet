@@ -1,4 +1,5 @@
 // The bottle on the page, what's being done to it, and the loop that keeps it moving.
+import storage
 import widgets/toasts
 import ./chimes
 import ./logbook
@@ -57,7 +58,7 @@ live wanted = Water {
 pub fn grip(by: Grip, is_play: Bool = true) {
   if @grips.has(by) or not may_touch() { return }
   @grips.push(by)
-  if is_play { saving.note_play() }
+  if is_play { saving.note_play(@present) }
 }
 
 pub fn release(by: Grip) { @grips.retain(other => other != by) }
@@ -65,19 +66,19 @@ pub fn release(by: Grip) { @grips.retain(other => other != by) }
 pub fn set_steady_squeeze(squeeze: Squeeze) {
   if not may_touch() { return }
   @steady_squeeze = squeeze
-  saving.note_play()
+  saving.note_play(@present)
 }
 
 pub fn set_warming(is_on: Bool) {
   if not may_touch() { return }
   @is_warming = is_on
-  saving.note_play()
+  saving.note_play(@present)
 }
 
 fn handle(handling: Handling) {
   if not may_touch() { return }
   @timeline.handle(handling)
-  saving.note_play()
+  saving.note_play(@present)
 }
 
 pub fn choose(name: Name) { @chosen = name }
@@ -160,8 +161,17 @@ pub fn start_with(take fresh: Bottle) {
   @steady_squeeze = 0
   @is_warming = false
   refuse.stop()
-  saving.note_play()
+  saving.note_play(@present)
 }
+
+task keep_saved {
+  restart on @present
+
+  saving.keep_up(@present)
+}
+
+// The player's bottle takes its place back from any other, even while it's at rest or hidden.
+live other_tabs = storage.watch(saving.stamp_key, on.outside_change: saving.keep_up(@present))
 
 // A key that's let go in another window is never reported.
 task release_on_leaving {

@@ -1,7 +1,6 @@
 // The browser remembers one bottle, which is the one that somebody last played with.
 import page
 import storage
-import ./play
 import ./rules/bottle { Bottle }
 
 // A tab reads this as it opens, and then plays with its own bottle.
@@ -12,37 +11,28 @@ pub fn remembered() -> Bottle { @slot.value }
 // Beside the bottle are the id of the tab that was last played in, and a stamp that's new with each
 // save. They're read afresh every time, since a tab that was frozen may have missed a change.
 const player_key = "saving/player"
-const stamp_key = "saving/stamp"
+pub const stamp_key = "saving/stamp"
 
 var this_tab = page.uuid()
 
 // The stamp on the last save that this tab read or made.
 var known_stamp = Storage.get(:local, stamp_key)
 
-pub fn note_play() {
+pub fn note_play(bottle: Bottle) {
   _ = Storage.set(:local, player_key, @this_tab)
-  save()
+  save(bottle)
 }
 
 // A tab that has just opened has the remembered bottle, so it saves that as it moves, until any
 // other tab saves. The tab that was last played in always saves.
-fn keep_up() {
+pub fn keep_up(bottle: Bottle) {
   is_player = Storage.get(:local, player_key) == @this_tab
-  if is_player or Storage.get(:local, stamp_key) == @known_stamp { save() }
+  if is_player or Storage.get(:local, stamp_key) == @known_stamp { save(bottle) }
 }
 
 // If the storage is full or refused, the slot says so.
-fn save() {
-  @slot.set(play.present)
+fn save(bottle: Bottle) {
+  @slot.set(bottle)
   stamp = page.uuid()
   if Storage.set(:local, stamp_key, stamp) { @known_stamp = stamp }
 }
-
-task follow {
-  restart on play.present
-
-  keep_up()
-}
-
-// The player's bottle takes its place back from any other, even while it's at rest or hidden.
-live other_tabs = storage.watch(stamp_key, on.outside_change: keep_up())
