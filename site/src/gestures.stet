@@ -1,5 +1,6 @@
 // Presses in the picture. One on a diver chooses it and may drag it, a tap on its cargo drops that,
 // and one on a name only chooses. A press on anything else but a floating team squeezes the bottle.
+import ./levers
 import ./picture/aim { Drop, Handle, drop_at, handle_at, name_at }
 import ./picture/layout { Point }
 import ./play
@@ -101,7 +102,7 @@ pub fn finish(event: PointerEvent) {
 }
 
 pub fn cancel(event: PointerEvent) {
-  play.release(:pointer(event.id))
+  levers.release(:pointer(event.id))
   _ = @presses.swap_remove(event.id)
 }
 

@@ -1,5 +1,6 @@
 // The keyboard's shortcuts.
 import widgets/shortcuts { Command }
+import ./levers
 import ./play
 import ./rules/diver { Name }
 
@@ -22,7 +23,7 @@ pub fn press(event: KeyEvent) {
   if event.repeat { return }
   match shortcut {
     :squeeze => play.grip(:key(event.code))
-    :warm => play.set_warming(not play.is_warming)
+    :warm => play.set_warming(not levers.is_warming)
     :next_diver => play.choose(Name.all[(Int(play.chosen) + 1) % Name.all.size])
     :move_left => play.nudge(play.chosen, :left)
     :move_right => play.nudge(play.chosen, :right)
@@ -32,4 +33,4 @@ pub fn press(event: KeyEvent) {
 }
 
 // A key's code stays the same even if Shift is pressed while it's down.
-pub fn release(event: KeyEvent) { play.release(:key(event.code)) }
+pub fn release(event: KeyEvent) { levers.release(:key(event.code)) }

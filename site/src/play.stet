@@ -2,16 +2,16 @@
 import storage
 import widgets/toasts
 import ./chimes
+import ./levers { Grip }
 import ./logbook
 import ./picture/motion { Motion }
 import ./rules/avenue { Building }
 import ./rules/bottle { Bottle, Side }
-import ./rules/discovery { Discovery, Lookout }
 import ./rules/diver { Name, Trim }
 import ./rules/pace { Pace }
 import ./rules/timeline { Handling, Timeline }
 import ./rules/tune { notes_between }
-import ./rules/water { Squeeze, Step, Water, coolest, hardest_squeeze, longest_step, warmest }
+import ./rules/water { Squeeze, Step, longest_step }
 import ./saving
 
 // A hidden tab gets no frames, so a gap longer than this many milliseconds is cut short.
@@ -30,7 +30,6 @@ pub live present = @timeline.present
 
 pub var motion = Motion(@bottle)
 pub var pace = Pace()
-var lookout = Lookout()
 
 // The bottle as the chimes last heard it. Handling changes it between frames, as time does in them.
 var heard = @present
@@ -38,40 +37,22 @@ var heard = @present
 // The diver who's being looked at.
 pub var chosen = Name.pip
 
-// The bottle is squeezed for as long as any finger, mouse or key is holding it.
-pub type Grip = pointer(Int) | key(Text) | button_key(Text)
-var grips: List<Grip> = []
-
-// The squeeze that stays on when nothing is holding the bottle.
-pub var steady_squeeze: Squeeze = 0
-pub var is_warming = false
-
-pub live seconds_adrift = @lookout.seconds_adrift()
-pub live is_gripped = not @grips.is_empty()
-
-live wanted = Water {
-  squeeze: if @is_gripped { hardest_squeeze } else { @steady_squeeze },
-  temperature: if @is_warming { warmest } else { coolest },
-}
-
 // A press that may only be meant to choose a diver squeezes too, but isn't yet playing.
 pub fn grip(by: Grip, is_play: Bool = true) {
-  if @grips.has(by) or not may_touch() { return }
-  @grips.push(by)
+  if levers.has_grip(by) or not may_touch() { return }
+  levers.grip(by)
   if is_play { saving.note_play(@present) }
 }
 
-pub fn release(by: Grip) { @grips.retain(other => other != by) }
-
 pub fn set_steady_squeeze(squeeze: Squeeze) {
   if not may_touch() { return }
-  @steady_squeeze = squeeze
+  levers.set_steady_squeeze(squeeze)
   saving.note_play(@present)
 }
 
 pub fn set_warming(is_on: Bool) {
   if not may_touch() { return }
-  @is_warming = is_on
+  levers.set_warming(is_on)
   saving.note_play(@present)
 }
 
@@ -157,9 +138,9 @@ pub fn start_with(take fresh: Bottle) {
   @heard = fresh
   @timeline = Timeline(fresh)
   @pace = Pace()
-  @lookout = Lookout()
-  @steady_squeeze = 0
-  @is_warming = false
+  logbook.watch_afresh()
+  levers.set_steady_squeeze(0)
+  levers.set_warming(false)
   refuse.stop()
   saving.note_play(@present)
 }
@@ -173,14 +154,6 @@ task keep_saved {
 // The player's bottle takes its place back from any other, even while it's at rest or hidden.
 live other_tabs = storage.watch(saving.stamp_key, on.outside_change: saving.keep_up(@present))
 
-// A key that's let go in another window is never reported.
-task release_on_leaving {
-  loop {
-    await Window.wait_for(["blur"])
-    @grips.clear()
-  }
-}
-
 task run {
   var last_frame = await next_frame_ms()
   loop {
@@ -188,7 +161,7 @@ task run {
     pass_time(@pace.water_time(min(now - last_frame, longest_gap)))
     chimes.ring(notes_between(@heard, @present))
     @heard = @present
-    record_discoveries()
+    logbook.search(@present)
     last_frame = now
   }
 }
@@ -211,20 +184,12 @@ fn pass_time(milliseconds: Int) {
 }
 
 fn advance(step: Step) {
-  @timeline.advance(@wanted, step)
+  @timeline.advance(levers.wanted, step)
   @motion.follow(@present, step)
-  @lookout.watch(@present, step)
+  logbook.watch(@present, step)
 }
 
 fn replay(step: Step) {
   @timeline.replay(step)
   if @is_replaying { @motion.follow(@bottle, step) } else { draw_exactly() }
-}
-
-fn record_discoveries() {
-  for discovery in Discovery.all {
-    if not logbook.has(discovery) and @lookout.sees(discovery, @present) {
-      logbook.record(discovery)
-    }
-  }
 }

@@ -1,5 +1,6 @@
 // The two things that reach the whole bottle, which are the squeeze and the warmth.
 import icons { Icon }
+import ../levers
 import ../play
 import ../rules/water { degree }
 import ../words
@@ -14,9 +15,9 @@ pub view Controls() {
       <SqueezeButton/>
       <TapButton
         class="big warm"
-        aria-pressed={play.is_warming}
+        aria-pressed={levers.is_warming}
         class.frozen={play.is_stopped}
-        on.press={play.set_warming(not play.is_warming)}
+        on.press={play.set_warming(not levers.is_warming)}
       >
         <Icon name={icons.flame}/>
         "Warm the water"
@@ -32,16 +33,16 @@ pub view Controls() {
 view SqueezeButton() {
   <button
     class="big squeeze"
-    class.held={play.is_gripped}
+    class.held={levers.is_gripped}
     class.frozen={play.is_stopped}
     on.pointerdown={if event.button == 0 { play.grip(:pointer(event.id)) }}
     on.pointermove={}
-    on.pointerup={play.release(:pointer(event.id))}
-    on.pointercancel={play.release(:pointer(event.id))}
+    on.pointerup={levers.release(:pointer(event.id))}
+    on.pointercancel={levers.release(:pointer(event.id))}
     on.contextmenu.prevent={}
     on.keydown={if button_keys.has(event.key) { play.grip(:button_key(event.key)) }}
-    on.keyup={play.release(:button_key(event.key))}
-    on.blur={for key in button_keys { play.release(:button_key(key)) }}
+    on.keyup={levers.release(:button_key(event.key))}
+    on.blur={for key in button_keys { levers.release(:button_key(key)) }}
   >
     <Icon name={icons.hand}/>
     "Hold to squeeze"

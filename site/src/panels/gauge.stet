@@ -1,5 +1,6 @@
 // Each diver has a bar for the squeeze that it can stand, and the one squeeze sweeps across them
 // all.
+import ../levers
 import ../play
 import ../rules/diver { Name }
 import ../rules/forecast { most_kilopascals, sinking_squeeze }
@@ -19,9 +20,9 @@ pub view Gauge() {
       class="steady"
       min="0"
       max={most_kilopascals}
-      aria-valuetext="{play.steady_squeeze / kilopascal} kilopascals"
+      aria-valuetext="{levers.steady_squeeze / kilopascal} kilopascals"
       class.frozen={play.is_stopped}
-      position={play.steady_squeeze / kilopascal}
+      position={levers.steady_squeeze / kilopascal}
       on.slide={play.set_steady_squeeze(value * kilopascal)}
     />
     <p><label for="steady">"Slide for a steady squeeze."</label> " Past its bar, a diver sinks."</p>

@@ -3,7 +3,6 @@ import icons { Icon }
 import widgets/tabs
 import ../lessons { lesson }
 import ../logbook
-import ../play
 import ../rules/discovery { Discovery, hover_seconds }
 
 pub view Guide() {
@@ -53,7 +52,7 @@ view LessonPage(discovery: Discovery) {
     }
   </div>
   if discovery == :hovering and not @is_found {
-    <p id="hover-clock">"{play.seconds_adrift} of {hover_seconds} seconds"</p>
+    <p id="hover-clock">"{logbook.seconds_adrift} of {hover_seconds} seconds"</p>
   }
   if @is_found and logbook.next is some(next) {
     <button class="next" on.click={logbook.turn_to(next)}>

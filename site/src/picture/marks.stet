@@ -1,5 +1,6 @@
 // What's written over the picture to explain it.
 import ../gestures { Ghost }
+import ../levers
 import ../logbook
 import ../play
 import ../rules/bottle { Bottle }
@@ -54,7 +55,7 @@ fn label_text() -> Text? {
   if play.is_stopped { return "The clock is stopped" }
   if gestures.ghost?.drop is some(drop) { return describe(play.bottle, drop) }
   if logbook.count == 0 and play.bottle.water.squeeze == 0 { return "Press and hold to squeeze" }
-  if logbook.count == 0 and play.is_gripped { return "Keep holding…" }
+  if logbook.count == 0 and levers.is_gripped { return "Keep holding…" }
   words.news(play.bottle)
 }
 
