@@ -13,14 +13,14 @@ import ./panels/salvage { Salvage }
 import ./panels/tap_button
 import ./panels/toolbar { Toolbar }
 import ./picture/scene { Scene }
-import ./play
 import ./saving
+import ./toy
 
 with Speaker = WebAudio {}
 
 // Neither the bottle nor the discoveries are thrown away without asking. A yes to a flood isn't a
 // yes to forgetting, and nothing else writes to what's saved.
-claim before play.start_with(_) { dialog.confirm returned true }
+claim before toy.start_with(_) { dialog.confirm returned true }
 claim before logbook.forget() { dialog.confirm(is_destructive: true) returned true }
 claim never uses Storage.set except [logbook.record, logbook.forget, saving.note_play, saving.save]
 
@@ -39,15 +39,15 @@ view Page() {
       <div class="frame"><Scene/></div>
       <Toolbar/>
       <Glance
-        name={play.chosen}
-        team={play.bottle.team_of(play.chosen)}
-        water={play.bottle.water}
-        visited={play.visited}
+        name={toy.chosen}
+        team={toy.bottle.team_of(toy.chosen)}
+        water={toy.bottle.water}
+        visited={toy.visited}
       />
     </div>
     <div class="time"><ClockPanel/></div>
     <div class="bench"><Controls/><Inspector/></div>
-    <div class="story" class.stopped={play.is_stopped}><Guide/><Salvage/></div>
+    <div class="story" class.stopped={toy.is_stopped}><Guide/><Salvage/></div>
     <toasts.ToastList/>
     <dialog.ConfirmDialog/>
     <tooltips.Tooltips/>

@@ -5,6 +5,7 @@ import ./picture/aim { Drop, Handle, drop_at, handle_at, name_at }
 import ./picture/layout { Point }
 import ./play
 import ./saving
+import ./toy
 
 // A press that moves less than this isn't a drag.
 const least_drag = 12.0
@@ -34,7 +35,7 @@ task notice_long_press {
   run while @presses.any((_, press) => press.is_squeeze and not press.began_stopped)
 
   await sleep(longest_tap)
-  saving.note_play(play.present)
+  saving.note_play(toy.present)
 }
 
 // Only an outline follows the pointer. The team itself goes on obeying the water until it's
@@ -45,9 +46,9 @@ pub live ghost: Ghost? = @presses.values().filter_map(press => ghost_of(press)).
 
 fn ghost_of(held: Press) -> Ghost? {
   ring = held.ring + (try held.dragged_to) - held.start
-  if held.began_stopped or play.is_stopped { return none }
-  if held.is_squeeze or not play.bottle.team_of(held.handle.diver).is_at_top() { return none }
-  Ghost { handle: held.handle, ring, drop: drop_at(play.bottle, held.handle.diver, ring) }
+  if held.began_stopped or toy.is_stopped { return none }
+  if held.is_squeeze or not toy.bottle.team_of(held.handle.diver).is_at_top() { return none }
+  Ghost { handle: held.handle, ring, drop: drop_at(toy.bottle, held.handle.diver, ring) }
 }
 
 // An event gives pixels on the screen, and the picture may be drawn at any size.
@@ -58,30 +59,30 @@ fn point_of(event: PointerEvent) -> Point {
 pub fn begin(event: PointerEvent) {
   if event.button != 0 { return }
   start = point_of(event)
-  if name_at(play.bottle, start) is some(name) {
-    play.choose(name)
+  if name_at(toy.bottle, start) is some(name) {
+    toy.choose(name)
     return
   }
 
-  handle = handle_at(play.bottle, play.motion, start) else {
+  handle = handle_at(toy.bottle, toy.motion, start) else {
     play.grip(:pointer(event.id))
     return
   }
 
-  team = play.bottle.team_of(handle.diver)
+  team = toy.bottle.team_of(handle.diver)
   is_squeeze = not team.is_at_top()
   if is_squeeze {
-    if not play.is_stopped { play.grip(:pointer(event.id), is_play: false) }
+    if not toy.is_stopped { play.grip(:pointer(event.id), is_play: false) }
   } else if @presses.any((id, press) => id != event.id and not press.is_squeeze) {
     return
   }
 
-  pose = play.motion.of_diver(team.leader())
-  play.choose(handle.diver)
+  pose = toy.motion.of_diver(team.leader())
+  toy.choose(handle.diver)
   @presses[event.id] = Press {
     handle,
     is_squeeze,
-    began_stopped: play.is_stopped,
+    began_stopped: toy.is_stopped,
     ring: Point { x: pose.x, y: pose.y },
     start,
     started_at: event.time_stamp,
@@ -107,20 +108,20 @@ pub fn cancel(event: PointerEvent) {
 }
 
 fn carry_out(held: Press, now: F64) {
-  if held.began_stopped and not play.is_stopped { return }
+  if held.began_stopped and not toy.is_stopped { return }
   if held.is_squeeze and now - held.started_at > F64(longest_tap.ms()) {
-    if held.began_stopped { play.refuse() }
+    if held.began_stopped { toy.refuse() }
     return
   }
 
-  if play.is_stopped and held.dragged_to is not none { play.refuse() }
+  if toy.is_stopped and held.dragged_to is not none { toy.refuse() }
   if held.handle.cargo is some(ornament) and held.dragged_to is none {
     // It may have been dropped or passed on since it was pressed.
-    place = play.bottle.place_of(ornament)
+    place = toy.bottle.place_of(ornament)
     if place.hold is :on_hook(_) { play.let_go(place.building) }
   }
 
-  from = play.bottle.lane_of(held.handle.diver)
+  from = toy.bottle.lane_of(held.handle.diver)
   drop = ghost_of(held)?.drop else return
   if drop.is_hooking { play.hook(from, drop.building) } else { play.move(from, drop.building) }
 }

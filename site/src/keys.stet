@@ -3,6 +3,7 @@ import widgets/shortcuts { Command }
 import ./levers
 import ./play
 import ./rules/diver { Name }
+import ./toy
 
 pub type Shortcut = squeeze | warm | next_diver | move_left | move_right | let_go | clock
 
@@ -24,11 +25,11 @@ pub fn press(event: KeyEvent) {
   match shortcut {
     :squeeze => play.grip(:key(event.code))
     :warm => play.set_warming(not levers.is_warming)
-    :next_diver => play.choose(Name.all[(Int(play.chosen) + 1) % Name.all.size])
-    :move_left => play.nudge(play.chosen, :left)
-    :move_right => play.nudge(play.chosen, :right)
-    :let_go => play.let_go(play.bottle.lane_of(play.chosen))
-    :clock => play.toggle_clock()
+    :next_diver => toy.choose(Name.all[(Int(toy.chosen) + 1) % Name.all.size])
+    :move_left => play.nudge(toy.chosen, :left)
+    :move_right => play.nudge(toy.chosen, :right)
+    :let_go => play.let_go(toy.bottle.lane_of(toy.chosen))
+    :clock => toy.toggle_clock()
   }
 }
 

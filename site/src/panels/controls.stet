@@ -3,6 +3,7 @@ import icons { Icon }
 import ../levers
 import ../play
 import ../rules/water { degree }
+import ../toy
 import ../words
 import ./gauge { Gauge }
 import ./tap_button { TapButton }
@@ -16,14 +17,14 @@ pub view Controls() {
       <TapButton
         class="big warm"
         aria-pressed={levers.is_warming}
-        class.frozen={play.is_stopped}
+        class.frozen={toy.is_stopped}
         on.press={play.set_warming(not levers.is_warming)}
       >
         <Icon name={icons.flame}/>
         "Warm the water"
       </TapButton>
-      <p>"Squeeze " <b id="squeeze">{words.squeeze_reading(play.bottle.water, play.visited)}</b></p>
-      <p>"Water " <b id="temperature">"{play.bottle.water.temperature / degree} °C"</b></p>
+      <p>"Squeeze " <b id="squeeze">{words.squeeze_reading(toy.bottle.water, toy.visited)}</b></p>
+      <p>"Water " <b id="temperature">"{toy.bottle.water.temperature / degree} °C"</b></p>
     </div>
     <Gauge/>
   </section>
@@ -34,7 +35,7 @@ view SqueezeButton() {
   <button
     class="big squeeze"
     class.held={levers.is_gripped}
-    class.frozen={play.is_stopped}
+    class.frozen={toy.is_stopped}
     on.pointerdown={if event.button == 0 { play.grip(:pointer(event.id)) }}
     on.pointermove={}
     on.pointerup={levers.release(:pointer(event.id))}

@@ -5,15 +5,16 @@ import ../play
 import ../rules/diver { Name }
 import ../rules/forecast { most_kilopascals, sinking_squeeze }
 import ../rules/water { hardest_squeeze, kilopascal }
+import ../toy
 import ./range_input { RangeInput }
 
 fn percent(squeeze: Int) -> F64 { F64(squeeze) * 100.0 / F64(hardest_squeeze) }
 
 pub view Gauge() {
   <div class="gauge">
-    <div class="track" class.stopped={play.is_stopped} aria-hidden="true">
+    <div class="track" class.stopped={toy.is_stopped} aria-hidden="true">
       for name in Name.all { <Bar name={name}/> }
-      <div class="fill" style.width="{percent(play.bottle.water.squeeze)}%"></div>
+      <div class="fill" style.width="{percent(toy.bottle.water.squeeze)}%"></div>
     </div>
     <RangeInput
       id="steady"
@@ -21,7 +22,7 @@ pub view Gauge() {
       min="0"
       max={most_kilopascals}
       aria-valuetext="{levers.steady_squeeze / kilopascal} kilopascals"
-      class.frozen={play.is_stopped}
+      class.frozen={toy.is_stopped}
       position={levers.steady_squeeze / kilopascal}
       on.slide={play.set_steady_squeeze(value * kilopascal)}
     />
@@ -30,7 +31,7 @@ pub view Gauge() {
 }
 
 view Bar(name: Name) {
-  live limit = sinking_squeeze(play.bottle.team_of(name), play.bottle.water)
+  live limit = sinking_squeeze(toy.bottle.team_of(name), toy.bottle.water)
 
   <div
     class="bar tint-{name.name}"

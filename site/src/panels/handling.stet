@@ -5,12 +5,13 @@ import ../play
 import ../rules/avenue { Building }
 import ../rules/bottle { Side }
 import ../rules/diver { Name, least_trim, most_trim }
+import ../toy
 import ../words
 import ./range_input { RangeInput }
 
 pub view Handling(name: Name) {
-  live team = play.bottle.team_of(name)
-  live building = play.bottle.lane_of(name)
+  live team = toy.bottle.team_of(name)
+  live building = toy.bottle.lane_of(name)
 
   <Trimmer key={name} name={name}/>
   <div class="along">
@@ -22,12 +23,12 @@ pub view Handling(name: Name) {
     <MoveButton name={name} side={:right}><Icon name={icons.arrow_right}/></MoveButton>
   </div>
   <div class="hooks">
-    if play.is_stopped {
-      <button class="frozen" on.click={play.refuse()}><HookLabel/></button>
+    if toy.is_stopped {
+      <button class="frozen" on.click={toy.refuse()}><HookLabel/></button>
     } else {
       <HookMenu lower={@building}/>
     }
-    <Button is_possible={play.bottle.can_unhook(@building)} on.click={play.unhook(@building)}>
+    <Button is_possible={toy.bottle.can_unhook(@building)} on.click={play.unhook(@building)}>
       <Icon name={icons.unlink}/>
       if @team.divers.size > 1 { "Unhook {@team.lowest().name.label}" } else { "Unhook" }
     </Button>
@@ -40,8 +41,8 @@ pub view Handling(name: Name) {
           "Nothing to let go of"
         }
       </Button>
-      if play.is_stopped {
-        <button class="frozen" disabled={@team.cargo is none} on.click={play.refuse()}>
+      if toy.is_stopped {
+        <button class="frozen" disabled={@team.cargo is none} on.click={toy.refuse()}>
           <PassLabel/>
         </button>
       } else {
@@ -53,27 +54,27 @@ pub view Handling(name: Name) {
 
 // While the clock is stopped, a control can still be tried, so that it can say why it does nothing.
 view Button(is_possible: Bool, children: view(), ...button) {
-  <button disabled={not is_possible and not play.is_stopped} class.frozen={play.is_stopped} ...>
+  <button disabled={not is_possible and not toy.is_stopped} class.frozen={toy.is_stopped} ...>
     children()
   </button>
 }
 
 // A slider only reports a change, but a press that leaves the knob where it is counts as trimming.
 view Trimmer(name: Name) {
-  live team = play.bottle.team_of(name)
+  live team = toy.bottle.team_of(name)
   live diver = @team.member(name)
 
   <div class="trimmer">
     <label for="trim">"Trim the bubble"</label>
-    <span id="sinks-at">{words.sinking_point(@team, play.bottle.water)}</span>
+    <span id="sinks-at">{words.sinking_point(@team, toy.bottle.water)}</span>
     <RangeInput
       id="trim"
       class="trim"
       min={least_trim}
       max={most_trim}
       aria-valuetext={words.milliliters(@diver.air())}
-      disabled={not @team.is_at_top() and not play.is_stopped}
-      class.frozen={play.is_stopped}
+      disabled={not @team.is_at_top() and not toy.is_stopped}
+      class.frozen={toy.is_stopped}
       position={@diver.trim}
       on.slide={play.trim(name, value)}
       on.mousedown={if event.button == 0 { play.trim(name, @diver.trim) }}
@@ -85,7 +86,7 @@ view MoveButton(name: Name, side: Side, children: view()) {
   <Button
     class="icon"
     aria-label="Move {side.name}"
-    is_possible={play.bottle.next_lane(play.bottle.lane_of(name), side) is not none}
+    is_possible={toy.bottle.next_lane(toy.bottle.lane_of(name), side) is not none}
     on.click={play.nudge(name, side)}
   >
     children()
@@ -93,13 +94,13 @@ view MoveButton(name: Name, side: Side, children: view()) {
 }
 
 view HookMenu(lower: Building) {
-  live uppers = Building.all.filter(upper => play.bottle.can_hook(lower, upper))
+  live uppers = Building.all.filter(upper => toy.bottle.can_hook(lower, upper))
 
   // The key closes an open menu when its last choice sinks.
   <menus.Menu key={@uppers.is_empty()} disabled={@uppers.is_empty()}>
     view label() { <HookLabel/> }
     for upper in @uppers {
-      team = play.bottle.team_over(upper) else continue
+      team = toy.bottle.team_over(upper) else continue
       <menus.MenuItem on.click={play.hook(lower, upper)}>{team.lowest().name.label}</menus.MenuItem>
     }
   </menus.Menu>
@@ -108,12 +109,12 @@ view HookMenu(lower: Building) {
 view HookLabel() { <Icon name={icons.link}/> "Hook under…" }
 
 view PassMenu(from: Building) {
-  live lanes = Building.all.filter(to => play.bottle.can_pass(from, to))
+  live lanes = Building.all.filter(to => toy.bottle.can_pass(from, to))
 
   <menus.Menu key={@lanes.is_empty()} disabled={@lanes.is_empty()}>
     view label() { <PassLabel/> }
     for to in @lanes {
-      taker = play.bottle.team_over(to)?.lowest().name else continue
+      taker = toy.bottle.team_over(to)?.lowest().name else continue
       <menus.MenuItem on.click={play.pass(from, taker)}>{taker.label}</menus.MenuItem>
     }
   </menus.Menu>

@@ -1,29 +1,29 @@
 // The card for one diver, who's chosen by its tabs.
 import widgets/tabs
-import ../play
 import ../rules/diver { Name }
+import ../toy
 import ../words
 import ./closeup { Closeup }
 import ./handling { Handling }
 
 pub view Inspector() {
-  live team = play.bottle.team_of(play.chosen)
-  live water = play.bottle.water
+  live team = toy.bottle.team_of(toy.chosen)
+  live water = toy.bottle.water
 
-  <section class="panel inspector tint-{play.chosen.name}" aria-label="The divers">
+  <section class="panel inspector tint-{toy.chosen.name}" aria-label="The divers">
     <tabs.Tabs
       id="divers"
       aria-label="Diver"
       items={Name.all}
-      selected={play.chosen}
-      on.select={play.choose(value)}
+      selected={toy.chosen}
+      on.select={toy.choose(value)}
     >
       view label(name) { <span class="name tint-{name.name}">{name.label}</span> }
     </tabs.Tabs>
     <tabs.Panel id="divers" class="details">
-      <Closeup name={play.chosen} team={@team} water={@water}/>
+      <Closeup name={toy.chosen} team={@team} water={@water}/>
       <p id="verdict"><b>{words.headline(@team, @water)}</b> " {words.reason(@team, @water)}"</p>
-      <Handling name={play.chosen}/>
+      <Handling name={toy.chosen}/>
     </tabs.Panel>
   </section>
 }

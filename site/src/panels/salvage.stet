@@ -1,8 +1,8 @@
 // The list of ornaments, which says where each one is and where it belongs.
 import ../picture/trinket { Trinket }
-import ../play
 import ../rules/avenue { Ornament }
 import ../rules/bottle { Bottle }
+import ../toy
 import ../words { milligrams }
 
 fn whereabouts(bottle: Bottle, ornament: Ornament) -> Text {
@@ -19,11 +19,11 @@ pub view Salvage() {
   <section class="panel" aria-labelledby="salvage">
     <header>
       <h2 id="salvage">"Lost in the flood"</h2>
-      <p id="home-count">"{play.bottle.home_count()} of {Ornament.all.size} home"</p>
+      <p id="home-count">"{toy.bottle.home_count()} of {Ornament.all.size} home"</p>
     </header>
     <ul>
       for ornament in Ornament.all {
-        <li class="lost" class.home={play.bottle.is_home(ornament)}>
+        <li class="lost" class.home={toy.bottle.is_home(ornament)}>
           <svg viewBox="-28 0 56 56" aria-hidden="true">
             <Trinket ornament={ornament} has_ring={false}/>
           </svg>
@@ -31,7 +31,7 @@ pub view Salvage() {
             "The {ornament.home.label}’s {ornament.label} "
             <small>"{milligrams(ornament.load)} in water"</small>
           </div>
-          <span class="whereabouts">{whereabouts(play.bottle, ornament)}</span>
+          <span class="whereabouts">{whereabouts(toy.bottle, ornament)}</span>
         </li>
       }
     </ul>

@@ -2,11 +2,11 @@
 import ../gestures { Ghost }
 import ../levers
 import ../logbook
-import ../play
 import ../rules/bottle { Bottle }
 import ../rules/forecast { point_of_no_return }
 import ../rules/team { Team }
 import ../rules/water { centimeter }
+import ../toy
 import ../words
 import ./aim { Drop }
 import ./figure { Figure }
@@ -17,10 +17,10 @@ import ./trinket { Trinket }
 pub view NoReturn(team: Team) {
   live name = team.leader()
 
-  if point_of_no_return(team, play.bottle.water) is some(centimeters) and centimeters > 0 {
+  if point_of_no_return(team, toy.bottle.water) is some(centimeters) and centimeters > 0 {
     <g
       class="no-return tint-{@name.name}"
-      transform={translate(lane_x(play.bottle.lane_of(@name)), depth_y(centimeters * centimeter))}
+      transform={translate(lane_x(toy.bottle.lane_of(@name)), depth_y(centimeters * centimeter))}
     >
       <path d="M-28 0 H28"/>
       <text y="-6">"too deep"</text>
@@ -34,7 +34,7 @@ pub view NameTag(team: Team) {
 
   <text
     class="name-tag tint-{@name.name}"
-    x={lane_x(play.bottle.lane_of(@name))}
+    x={lane_x(toy.bottle.lane_of(@name))}
     y={surface_y - 13.0}
   >
     {@name.label}
@@ -51,12 +51,12 @@ fn describe(bottle: Bottle, drop: Drop) -> Text {
 }
 
 fn label_text() -> Text? {
-  if play.time_back is not none { return "The past: {words.when(play.time_back)}" }
-  if play.is_stopped { return "The clock is stopped" }
-  if gestures.ghost?.drop is some(drop) { return describe(play.bottle, drop) }
-  if logbook.count == 0 and play.bottle.water.squeeze == 0 { return "Press and hold to squeeze" }
+  if toy.time_back is not none { return "The past: {words.when(toy.time_back)}" }
+  if toy.is_stopped { return "The clock is stopped" }
+  if gestures.ghost?.drop is some(drop) { return describe(toy.bottle, drop) }
+  if logbook.count == 0 and toy.bottle.water.squeeze == 0 { return "Press and hold to squeeze" }
   if logbook.count == 0 and levers.is_gripped { return "Keep holding…" }
-  words.news(play.bottle)
+  words.news(toy.bottle)
 }
 
 // The label on the bottle's shoulder says whatever matters most just now.
@@ -64,7 +64,7 @@ pub view Label() {
   if label_text() is some(text) {
     <rect
       class="plaque"
-      class.past={play.time_back is not none}
+      class.past={toy.time_back is not none}
       x="202"
       y="126"
       width="216"
@@ -77,7 +77,7 @@ pub view Label() {
 
 // The outline of a team that's being dragged, and the lane that it would drop into.
 pub view Dragged(ghost: Ghost) {
-  live team = play.bottle.team_of(ghost.handle.diver)
+  live team = toy.bottle.team_of(ghost.handle.diver)
 
   if ghost.drop is some(drop) {
     <rect
@@ -92,7 +92,7 @@ pub view Dragged(ghost: Ghost) {
   <g class="outline" transform={translate(ghost.ring.x, ghost.ring.y)}>
     for position, diver in @team.divers {
       <g transform={translate(0.0, length(@team.depth_of(position)))}>
-        <Figure name={diver.name} bubble={@team.bubble_of(diver.name, play.bottle.water)}/>
+        <Figure name={diver.name} bubble={@team.bubble_of(diver.name, toy.bottle.water)}/>
       </g>
     }
     if @team.cargo is some(ornament) {

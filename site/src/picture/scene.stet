@@ -1,9 +1,9 @@
 // The picture of the bottle, and what a pointer can do in it.
 import ../gestures
-import ../play
 import ../rules/avenue { Building, Ornament }
 import ../rules/diver { Name }
 import ../rules/water { centimeter }
+import ../toy
 import ../words
 import ./effects { Celebration }
 import ./figure { Figure }
@@ -17,14 +17,14 @@ import ./vessel { Vessel }
 const eaves_depth = 75 * centimeter
 
 pub view Scene() {
-  live lit = Building.all.filter(building => play.bottle.is_lit(building))
+  live lit = Building.all.filter(building => toy.bottle.is_lit(building))
   live visited = Building.all.filter(building => {
-    play.bottle.team_over(building) is some(team) and team.hook_depth() > eaves_depth
+    toy.bottle.team_over(building) is some(team) and team.hook_depth() > eaves_depth
   })
 
   <svg
     id="scene"
-    class.stopped={play.is_stopped}
+    class.stopped={toy.is_stopped}
     viewBox="0 0 {layout.width} {layout.height}"
     role="img"
     aria-label="A tall bottle with five glass divers in it"
@@ -46,23 +46,23 @@ pub view Scene() {
       <stop offset="0.5" stop-color="#0b2448" stop-opacity="0.55"/>
       <stop offset="1" stop-color="#0b2448" stop-opacity="0"/>
     </radialGradient>
-    <g class.past={play.time_back is not none}>
-      <Vessel water={play.bottle.water}>
+    <g class.past={toy.time_back is not none}>
+      <Vessel water={toy.bottle.water}>
         <Street lit={@lit} visited={@visited}/>
         for building in @lit { <Doorstep building={building}/> }
-        if play.bottle.is_restored() { <Celebration/> }
+        if toy.bottle.is_restored() { <Celebration/> }
       </Vessel>
     </g>
     for ornament in Ornament.all { <Treasure ornament={ornament}/> }
     for name in Name.all { <Swimmer name={name}/> }
-    for team in play.bottle.teams() key team.leader() {
+    for team in toy.bottle.teams() key team.leader() {
       <NameTag team={team}/>
       <NoReturn team={team}/>
     }
     if gestures.ghost is some(ghost) { <Dragged ghost={ghost}/> }
     <Label/>
   </svg>
-  <p class="sr-only" role="status">{words.news(play.bottle) else ""}</p>
+  <p class="sr-only" role="status">{words.news(toy.bottle) else ""}</p>
 }
 
 // A pool of shade, so that what stands outside a bright building still shows up.
@@ -71,29 +71,29 @@ view Doorstep(building: Building) {
 }
 
 view Treasure(ornament: Ornament) {
-  live pose = play.motion.of_ornament(ornament)
+  live pose = toy.motion.of_ornament(ornament)
 
   <g
     id="ornament-{ornament.name}"
-    class.handle={play.bottle.place_of(ornament).hold is :on_hook(_)}
+    class.handle={toy.bottle.place_of(ornament).hold is :on_hook(_)}
     transform={translate(@pose.x, @pose.y)}
   >
-    <Trinket ornament={ornament} has_ring={not play.bottle.is_home(ornament)}/>
+    <Trinket ornament={ornament} has_ring={not toy.bottle.is_home(ornament)}/>
   </g>
 }
 
 view Swimmer(name: Name) {
-  live pose = play.motion.of_diver(name)
-  live team = play.bottle.team_of(name)
+  live pose = toy.motion.of_diver(name)
+  live team = toy.bottle.team_of(name)
 
   <g id="diver-{name.name}" class="handle" transform={translate(@pose.x, @pose.y)}>
     if @team.hook_depth() > eaves_depth { <ellipse fill="url(#backdrop)" cy="42" rx="34" ry="60"/> }
-    if name == play.chosen { <ellipse fill="url(#spotlight)" cy="42" rx="42" ry="62"/> }
+    if name == toy.chosen { <ellipse fill="url(#spotlight)" cy="42" rx="42" ry="62"/> }
     <Figure
       name={name}
-      bubble={@team.bubble_of(name, play.bottle.water)}
+      bubble={@team.bubble_of(name, toy.bottle.water)}
       spin={@pose.spin}
-      is_sinking={@team.lift(play.bottle.water) < 0}
+      is_sinking={@team.lift(toy.bottle.water) < 0}
     />
   </g>
 }
