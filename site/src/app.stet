@@ -3,6 +3,7 @@ import widgets/toasts
 import widgets/tooltips
 import ./chimes { Speaker, WebAudio }
 import ./keys
+import ./levers
 import ./logbook
 import ./panels/clock { ClockPanel }
 import ./panels/closeup { Glance }
@@ -13,6 +14,7 @@ import ./panels/salvage { Salvage }
 import ./panels/tap_button
 import ./panels/toolbar { Toolbar }
 import ./picture/scene { Scene }
+import ./play
 import ./saving
 import ./toy
 
@@ -23,6 +25,12 @@ with Speaker = WebAudio {}
 claim before toy.start_with(_) { dialog.confirm returned true }
 claim before logbook.forget() { dialog.confirm(is_destructive: true) returned true }
 claim never uses Storage.set except [logbook.record, logbook.forget, saving.note_play, saving.save]
+
+// No control goes round play.stet, which does the refusing and the saving.
+claim never uses toy.handle except [play.attempt]
+claim never uses levers.grip except [play.attempt]
+claim never uses levers.set_steady_squeeze except [play.attempt]
+claim never uses levers.set_warming except [play.attempt]
 
 view Page() {
   <main

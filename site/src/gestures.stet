@@ -4,7 +4,6 @@ import ./levers
 import ./picture/aim { Drop, Handle, drop_at, handle_at, name_at }
 import ./picture/layout { Point }
 import ./play
-import ./saving
 import ./toy
 
 // A press that moves less than this isn't a drag.
@@ -35,7 +34,7 @@ task notice_long_press {
   run while @presses.any((_, press) => press.is_squeeze and not press.began_stopped)
 
   await sleep(longest_tap)
-  saving.note_play(toy.present)
+  play.attempt(:confirm_grip)
 }
 
 // Only an outline follows the pointer. The team itself goes on obeying the water until it's
@@ -65,14 +64,14 @@ pub fn begin(event: PointerEvent) {
   }
 
   handle = handle_at(toy.bottle, toy.motion, start) else {
-    play.grip(:pointer(event.id))
+    play.attempt(:grip(:pointer(event.id)))
     return
   }
 
   team = toy.bottle.team_of(handle.diver)
   is_squeeze = not team.is_at_top()
   if is_squeeze {
-    if not toy.is_stopped { play.grip(:pointer(event.id), is_play: false) }
+    if not toy.is_stopped { play.attempt(:grip_in_doubt(:pointer(event.id))) }
   } else if @presses.any((id, press) => id != event.id and not press.is_squeeze) {
     return
   }
@@ -118,10 +117,14 @@ fn carry_out(held: Press, now: F64) {
   if held.handle.cargo is some(ornament) and held.dragged_to is none {
     // It may have been dropped or passed on since it was pressed.
     place = toy.bottle.place_of(ornament)
-    if place.hold is :on_hook(_) { play.let_go(place.building) }
+    if place.hold is :on_hook(_) { play.attempt(:handle(:let_go(place.building))) }
   }
 
   from = toy.bottle.lane_of(held.handle.diver)
   drop = ghost_of(held)?.drop else return
-  if drop.is_hooking { play.hook(from, drop.building) } else { play.move(from, drop.building) }
+  if drop.is_hooking {
+    play.attempt(:handle(:hook(from, drop.building)))
+  } else {
+    play.attempt(:handle(:move(from, drop.building)))
+  }
 }

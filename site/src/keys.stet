@@ -23,12 +23,12 @@ pub fn press(event: KeyEvent) {
   shortcut = @listener.press(event, commands) else return
   if event.repeat { return }
   match shortcut {
-    :squeeze => play.grip(:key(event.code))
-    :warm => play.set_warming(not levers.is_warming)
+    :squeeze => play.attempt(:grip(:key(event.code)))
+    :warm => play.attempt(:set_warming(not levers.is_warming))
     :next_diver => toy.choose(Name.all[(Int(toy.chosen) + 1) % Name.all.size])
-    :move_left => play.nudge(toy.chosen, :left)
-    :move_right => play.nudge(toy.chosen, :right)
-    :let_go => play.let_go(toy.bottle.lane_of(toy.chosen))
+    :move_left => play.attempt(:nudge(toy.chosen, :left))
+    :move_right => play.attempt(:nudge(toy.chosen, :right))
+    :let_go => play.attempt(:handle(:let_go(toy.bottle.lane_of(toy.chosen))))
     :clock => toy.toggle_clock()
   }
 }

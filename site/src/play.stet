@@ -1,72 +1,76 @@
-// All that can be done to the bottle.
+// All that can be done to the bottle. A new control only needs a case of Deed. It's then refused
+// while the clock is stopped, and otherwise counts as playing, unless an exception is made here.
 import ./frames
 import ./levers { Grip }
-import ./rules/avenue { Building }
 import ./rules/bottle { Bottle, Side }
-import ./rules/diver { Name, Trim }
+import ./rules/diver { Name }
 import ./rules/timeline { Handling }
 import ./rules/water { Squeeze }
 import ./saving
 import ./toy
 
-// A press that may only be meant to choose a diver squeezes too, but isn't yet playing.
-pub fn grip(by: Grip, is_play: Bool = true) {
-  if levers.has_grip(by) or not may_touch() { return }
-  levers.grip(by)
-  if is_play { saving.note_play(toy.present) }
-}
+// A press on a sunken team squeezes at once, but may only be meant to choose a diver. So it begins
+// with `grip_in_doubt`, and `confirm_grip` follows if it lasts.
+pub type Deed =
+  | grip(Grip)
+  | grip_in_doubt(Grip)
+  | confirm_grip
+  | set_steady_squeeze(Squeeze)
+  | set_warming(Bool)
+  | handle(Handling)
+  | nudge(Name, Side)
+  | start_with(Bottle)
 
-pub fn set_steady_squeeze(squeeze: Squeeze) {
-  if not may_touch() { return }
-  levers.set_steady_squeeze(squeeze)
-  saving.note_play(toy.present)
-}
+pub fn attempt(deed: Deed) {
+  // A key repeats while it's held, which is nothing new.
+  if deed is :grip(by) | :grip_in_doubt(by) and levers.has_grip(by) { return }
 
-pub fn set_warming(is_on: Bool) {
-  if not may_touch() { return }
-  levers.set_warming(is_on)
-  saving.note_play(toy.present)
-}
-
-fn handle(handling: Handling) {
-  if not may_touch() { return }
-  toy.handle(handling)
-  saving.note_play(toy.present)
-}
-
-pub fn trim(name: Name, amount: Trim) { handle(:trim(name, amount)) }
-pub fn move(from: Building, to: Building) { handle(:move(from, to)) }
-pub fn hook(lower: Building, upper: Building) { handle(:hook(lower, upper)) }
-pub fn unhook(building: Building) { handle(:unhook(building)) }
-
-pub fn let_go(building: Building) {
-  if may_touch() and toy.bottle.team_over(building)?.cargo is not none { handle(:let_go(building)) }
-}
-
-// The taker becomes the chosen diver, so that the scales show its new load.
-pub fn pass(from: Building, taker: Name) {
-  to = toy.bottle.lane_of(taker)
-  if may_touch() and toy.bottle.can_pass(from, to) {
-    handle(:pass(from, to))
-    toy.choose(taker)
+  if toy.is_stopped and needs_running_clock(deed) {
+    toy.refuse()
+  } else {
+    was_playing = carry_out(deed)
+    if was_playing { saving.note_play(toy.present) }
   }
 }
 
-pub fn nudge(name: Name, side: Side) {
-  from = toy.bottle.lane_of(name)
-  if may_touch() and toy.bottle.next_lane(from, side) is some(to) { move(from, to) }
+// A new bottle starts the clock, and a grip that's confirmed was already allowed.
+fn needs_running_clock(deed: Deed) -> Bool { deed is not :start_with(_) | :confirm_grip }
+
+// Returns whether that was playing, which makes this tab's bottle the one that's remembered.
+fn carry_out(deed: Deed) -> Bool {
+  match deed {
+    :grip(by) => levers.grip(by)
+    :grip_in_doubt(by) => {
+      levers.grip(by)
+      return false
+    }
+    :confirm_grip => {}
+    :set_steady_squeeze(squeeze) => levers.set_steady_squeeze(squeeze)
+    :set_warming(is_on) => levers.set_warming(is_on)
+    :handle(:let_go(building)) if toy.present.team_over(building)?.cargo is none => return false
+    :handle(:pass(from, to)) if not toy.present.can_pass(from, to) => return false
+    :handle(handling) => handle(handling)
+    :nudge(name, side) => {
+      from = toy.present.lane_of(name)
+      handle(:move(from, toy.present.next_lane(from, side) else return false))
+    }
+    :start_with(fresh) => start_with(fresh)
+  }
+
+  true
 }
 
-// If the answer is no, this also says why.
-fn may_touch() -> Bool {
-  if toy.is_stopped { toy.refuse() }
-  not toy.is_stopped
+// Whoever is passed an ornament becomes the chosen diver, so that the scales show its new load.
+fn handle(handling: Handling) {
+  toy.handle(handling)
+  if handling is :pass(_, to) and toy.present.team_over(to) is some(taker) {
+    toy.choose(taker.lowest().name)
+  }
 }
 
-pub fn start_with(take fresh: Bottle) {
+fn start_with(take fresh: Bottle) {
   toy.start_with(fresh)
   frames.start_afresh()
   levers.set_steady_squeeze(0)
   levers.set_warming(false)
-  saving.note_play(toy.present)
 }

@@ -18,7 +18,7 @@ pub view Controls() {
         class="big warm"
         aria-pressed={levers.is_warming}
         class.frozen={toy.is_stopped}
-        on.press={play.set_warming(not levers.is_warming)}
+        on.press={play.attempt(:set_warming(not levers.is_warming))}
       >
         <Icon name={icons.flame}/>
         "Warm the water"
@@ -36,12 +36,12 @@ view SqueezeButton() {
     class="big squeeze"
     class.held={levers.is_gripped}
     class.frozen={toy.is_stopped}
-    on.pointerdown={if event.button == 0 { play.grip(:pointer(event.id)) }}
+    on.pointerdown={if event.button == 0 { play.attempt(:grip(:pointer(event.id))) }}
     on.pointermove={}
     on.pointerup={levers.release(:pointer(event.id))}
     on.pointercancel={levers.release(:pointer(event.id))}
     on.contextmenu.prevent={}
-    on.keydown={if button_keys.has(event.key) { play.grip(:button_key(event.key)) }}
+    on.keydown={if button_keys.has(event.key) { play.attempt(:grip(:button_key(event.key))) }}
     on.keyup={levers.release(:button_key(event.key))}
     on.blur={for key in button_keys { levers.release(:button_key(key)) }}
   >

@@ -24,7 +24,7 @@ pub view Gauge() {
       aria-valuetext="{levers.steady_squeeze / kilopascal} kilopascals"
       class.frozen={toy.is_stopped}
       position={levers.steady_squeeze / kilopascal}
-      on.slide={play.set_steady_squeeze(value * kilopascal)}
+      on.slide={play.attempt(:set_steady_squeeze(value * kilopascal))}
     />
     <p><label for="steady">"Slide for a steady squeeze."</label> " Past its bar, a diver sinks."</p>
   </div>

@@ -28,12 +28,19 @@ pub view Handling(name: Name) {
     } else {
       <HookMenu lower={@building}/>
     }
-    <Button is_possible={toy.bottle.can_unhook(@building)} on.click={play.unhook(@building)}>
+    <Button
+      is_possible={toy.bottle.can_unhook(@building)}
+      on.click={play.attempt(:handle(:unhook(@building)))}
+    >
       <Icon name={icons.unlink}/>
       if @team.divers.size > 1 { "Unhook {@team.lowest().name.label}" } else { "Unhook" }
     </Button>
     <div class="cargo">
-      <Button class="drop" is_possible={@team.cargo is not none} on.click={play.let_go(@building)}>
+      <Button
+        class="drop"
+        is_possible={@team.cargo is not none}
+        on.click={play.attempt(:handle(:let_go(@building)))}
+      >
         <Icon name={icons.arrow_down_to_line}/>
         if @team.cargo is some(ornament) {
           "Let go of the {ornament.label}"
@@ -76,8 +83,8 @@ view Trimmer(name: Name) {
       disabled={not @team.is_at_top() and not toy.is_stopped}
       class.frozen={toy.is_stopped}
       position={@diver.trim}
-      on.slide={play.trim(name, value)}
-      on.mousedown={if event.button == 0 { play.trim(name, @diver.trim) }}
+      on.slide={play.attempt(:handle(:trim(name, value)))}
+      on.mousedown={if event.button == 0 { play.attempt(:handle(:trim(name, @diver.trim))) }}
     />
   </div>
 }
@@ -87,7 +94,7 @@ view MoveButton(name: Name, side: Side, children: view()) {
     class="icon"
     aria-label="Move {side.name}"
     is_possible={toy.bottle.next_lane(toy.bottle.lane_of(name), side) is not none}
-    on.click={play.nudge(name, side)}
+    on.click={play.attempt(:nudge(name, side))}
   >
     children()
   </Button>
@@ -101,7 +108,9 @@ view HookMenu(lower: Building) {
     view label() { <HookLabel/> }
     for upper in @uppers {
       team = toy.bottle.team_over(upper) else continue
-      <menus.MenuItem on.click={play.hook(lower, upper)}>{team.lowest().name.label}</menus.MenuItem>
+      <menus.MenuItem on.click={play.attempt(:handle(:hook(lower, upper)))}>
+        {team.lowest().name.label}
+      </menus.MenuItem>
     }
   </menus.Menu>
 }
@@ -115,7 +124,9 @@ view PassMenu(from: Building) {
     view label() { <PassLabel/> }
     for to in @lanes {
       taker = toy.bottle.team_over(to)?.lowest().name else continue
-      <menus.MenuItem on.click={play.pass(from, taker)}>{taker.label}</menus.MenuItem>
+      <menus.MenuItem on.click={play.attempt(:handle(:pass(from, to)))}>
+        {taker.label}
+      </menus.MenuItem>
     }
   </menus.Menu>
 }

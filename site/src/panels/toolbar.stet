@@ -39,7 +39,7 @@ action flood() {
 
   detail = "The ornaments are washed to new places, and the divers start afresh. Your discoveries are kept."
   if await dialog.confirm("Flood the avenue again?", detail: detail, accept: "Flood it") {
-    play.start_with(Bottle.flooded(Random.below(1_000_000)))
+    play.attempt(:start_with(Bottle.flooded(Random.below(1_000_000))))
   }
 }
 
@@ -53,7 +53,7 @@ action start_over() {
     accept: "Forget them",
     is_destructive: true,
   ) {
-    play.start_with(Bottle())
+    play.attempt(:start_with(Bottle()))
     logbook.forget()
   }
 }
