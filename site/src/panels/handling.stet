@@ -23,11 +23,12 @@ pub view Handling(name: Name) {
     <MoveButton name={name} side={:right}><Icon name={icons.arrow_right}/></MoveButton>
   </div>
   <div class="hooks">
-    if toy.is_stopped {
-      <button class="frozen" on.click={toy.refuse()}><HookLabel/></button>
-    } else {
-      <HookMenu lower={@building}/>
-    }
+    <TeamMenu
+      lanes={Building.all.filter(upper => toy.bottle.can_hook(@building, upper))}
+      on.pick={play.attempt(:handle(:hook(@building, value)))}
+    >
+      <Icon name={icons.link}/> "Hook under…"
+    </TeamMenu>
     <Button
       is_possible={toy.bottle.can_unhook(@building)}
       on.click={play.attempt(:handle(:unhook(@building)))}
@@ -48,20 +49,25 @@ pub view Handling(name: Name) {
           "Nothing to let go of"
         }
       </Button>
-      if toy.is_stopped {
-        <button class="frozen" disabled={@team.cargo is none} on.click={toy.refuse()}>
-          <PassLabel/>
-        </button>
-      } else {
-        <PassMenu from={@building}/>
-      }
+      // The rule for passing is that an empty hook disables it, with no exception for a stopped
+      // clock. No other control has such a rule, so only this one can be frozen and disabled.
+      <TeamMenu
+        lanes={Building.all.filter(to => toy.bottle.can_pass(@building, to))}
+        stays_disabled={@team.cargo is none}
+        on.pick={play.attempt(:handle(:pass(@building, value)))}
+      >
+        <Icon name={icons.arrow_right_left}/> "Pass it to…"
+      </TeamMenu>
     </div>
   </div>
 }
 
-// While the clock is stopped, a control can still be tried, so that it can say why it does nothing.
-view Button(is_possible: Bool, children: view(), ...button) {
-  <button disabled={not is_possible and not toy.is_stopped} class.frozen={toy.is_stopped} ...>
+// While the clock is stopped, every control is frozen. It looks disabled but can still be tried, so
+// that it can say why it does nothing.
+fn is_disabled(is_possible: Bool) -> Bool { not is_possible and not toy.is_stopped }
+
+view Button(is_possible: Bool, stays_disabled: Bool = false, children: view(), ...button) {
+  <button disabled={stays_disabled or is_disabled(is_possible)} class.frozen={toy.is_stopped} ...>
     children()
   </button>
 }
@@ -80,7 +86,7 @@ view Trimmer(name: Name) {
       min={least_trim}
       max={most_trim}
       aria-valuetext={words.milliliters(@diver.air())}
-      disabled={not @team.is_at_top() and not toy.is_stopped}
+      disabled={is_disabled(@team.is_at_top())}
       class.frozen={toy.is_stopped}
       position={@diver.trim}
       on.slide={play.attempt(:handle(:trim(name, value)))}
@@ -100,35 +106,28 @@ view MoveButton(name: Name, side: Side, children: view()) {
   </Button>
 }
 
-view HookMenu(lower: Building) {
-  live uppers = Building.all.filter(upper => toy.bottle.can_hook(lower, upper))
+// Offers the teams in these lanes, each under the name of its lowest diver.
+view TeamMenu(
+  lanes: List<Building>,
+  stays_disabled: Bool = false,
+  on.pick: Building,
+  children: view(),
+) {
+  live is_possible = not lanes.is_empty()
 
-  // The key closes an open menu when its last choice sinks.
-  <menus.Menu key={@uppers.is_empty()} disabled={@uppers.is_empty()}>
-    view label() { <HookLabel/> }
-    for upper in @uppers {
-      team = toy.bottle.team_over(upper) else continue
-      <menus.MenuItem on.click={play.attempt(:handle(:hook(lower, upper)))}>
-        {team.lowest().name.label}
-      </menus.MenuItem>
-    }
-  </menus.Menu>
+  // A menu opens whenever it's pressed, so a button stands in for one that's frozen.
+  if toy.is_stopped {
+    <Button is_possible={@is_possible} stays_disabled={stays_disabled} on.click={toy.refuse()}>
+      children()
+    </Button>
+  } else {
+    // The key closes an open menu when its last choice sinks.
+    <menus.Menu key={@is_possible} disabled={not @is_possible}>
+      view label() { children() }
+      for lane in lanes {
+        team = toy.bottle.team_over(lane) else continue
+        <menus.MenuItem on.click={on.pick(lane)}>{team.lowest().name.label}</menus.MenuItem>
+      }
+    </menus.Menu>
+  }
 }
-
-view HookLabel() { <Icon name={icons.link}/> "Hook under…" }
-
-view PassMenu(from: Building) {
-  live lanes = Building.all.filter(to => toy.bottle.can_pass(from, to))
-
-  <menus.Menu key={@lanes.is_empty()} disabled={@lanes.is_empty()}>
-    view label() { <PassLabel/> }
-    for to in @lanes {
-      taker = toy.bottle.team_over(to)?.lowest().name else continue
-      <menus.MenuItem on.click={play.attempt(:handle(:pass(from, to)))}>
-        {taker.label}
-      </menus.MenuItem>
-    }
-  </menus.Menu>
-}
-
-view PassLabel() { <Icon name={icons.arrow_right_left}/> "Pass it to…" }
