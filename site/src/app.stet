@@ -50,7 +50,7 @@ view Page() {
         name={toy.chosen}
         team={toy.bottle.team_of(toy.chosen)}
         water={toy.bottle.water}
-        visited={toy.visited}
+        visited_turn={toy.visited_turn}
       />
     </div>
     <div class="time"><ClockPanel/></div>

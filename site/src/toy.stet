@@ -13,7 +13,7 @@ pub var timeline = Timeline(saving.remembered())
 pub live is_stopped = @timeline.is_stopped()
 pub live is_replaying = @timeline.is_replaying()
 pub live time_back = @timeline.time_back()
-pub live visited = @timeline.visited()
+pub live visited_turn = @timeline.visited_turn()
 
 // The views draw `bottle`, which may be in the past. Only `present` is saved, heard or searched for
 // discoveries.

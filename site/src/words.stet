@@ -107,8 +107,11 @@ fn squeeze_in_story(turn: Turn, water: Water) -> Text? {
 }
 
 // The reading is in whole kilopascals, unless it has to agree with the story that's being told.
-pub fn squeeze_reading(water: Water, visited: Turn?) -> Text {
-  if visited is some(turn) and squeeze_in_story(turn, water) is some(squeeze) { return squeeze }
+pub fn squeeze_reading(water: Water, visited_turn: Turn?) -> Text {
+  if visited_turn is some(turn) and squeeze_in_story(turn, water) is some(squeeze) {
+    return squeeze
+  }
+
   "{water.squeeze / kilopascal} kPa"
 }
 

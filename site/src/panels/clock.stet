@@ -48,9 +48,9 @@ view LookingBack(look: Look) {
     <Visit side={:right}>"Next"</Visit>
   </div>
   <p id="story" role="status">
-    if look.visited is some(visited) {
-      <small>"{visited + 1} of {@marks.size}"</small>
-      " " <span>{words.story(@marks[visited].turn, toy.bottle)}</span>
+    if look.mark_index is some(index) {
+      <small>"{index + 1} of {@marks.size}"</small>
+      " " <span>{words.story(@marks[index].turn, toy.bottle)}</span>
     } else if @marks.is_empty() {
       "There are no turning points to visit."
     } else {
@@ -75,7 +75,7 @@ view Slider(look: Look, marks: List<Mark>) {
       for i, mark in marks key i {
         <span
           class="mark tint-{mark.turn.diver()?.name else "none"}"
-          class.visited={look.visited == i}
+          class.visited={look.mark_index == i}
           style.left="{F64(mark.position) * 100.0 / F64(@last)}%"
         ></span>
       }

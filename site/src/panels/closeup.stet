@@ -33,7 +33,7 @@ pub view Closeup(name: Name, team: Team, water: Water) {
 }
 
 // A phone's card is far below the bottle, so this tall copy of the close-up stands beside it.
-pub view Glance(name: Name, team: Team, water: Water, visited: Turn?) {
+pub view Glance(name: Name, team: Team, water: Water, visited_turn: Turn?) {
   <aside class="glance tint-{name.name}" aria-label="The scales">
     <b>{headline(team, water)}</b>
     <svg viewBox="0 0 200 320" aria-hidden="true">
@@ -47,7 +47,7 @@ pub view Glance(name: Name, team: Team, water: Water, visited: Turn?) {
     <dl>
       <div><dt>"Load"</dt><dd>{milligrams(team.load())}</dd></div>
       <div><dt>"Water pushed aside"</dt><dd>{milligrams(team.displaced(water))}</dd></div>
-      <div><dt>"Squeeze"</dt><dd>{squeeze_reading(water, visited)}</dd></div>
+      <div><dt>"Squeeze"</dt><dd>{squeeze_reading(water, visited_turn)}</dd></div>
     </dl>
   </aside>
 }

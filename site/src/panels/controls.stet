@@ -23,7 +23,9 @@ pub view Controls() {
         <Icon name={icons.flame}/>
         "Warm the water"
       </TapButton>
-      <p>"Squeeze " <b id="squeeze">{words.squeeze_reading(toy.bottle.water, toy.visited)}</b></p>
+      <p>
+        "Squeeze " <b id="squeeze">{words.squeeze_reading(toy.bottle.water, toy.visited_turn)}</b>
+      </p>
       <p>"Water " <b id="temperature">"{toy.bottle.water.temperature / degree} °C"</b></p>
     </div>
     <Gauge/>

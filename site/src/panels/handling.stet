@@ -9,7 +9,7 @@ import ../toy
 import ../words
 import ./range_input { RangeInput }
 
-pub view Handling(name: Name) {
+pub view HandlingControls(name: Name) {
   live team = toy.bottle.team_of(name)
   live building = toy.bottle.lane_of(name)
 

@@ -4,7 +4,7 @@ import ../rules/diver { Name }
 import ../toy
 import ../words
 import ./closeup { Closeup }
-import ./handling { Handling }
+import ./handling { HandlingControls }
 
 pub view Inspector() {
   live team = toy.bottle.team_of(toy.chosen)
@@ -23,7 +23,7 @@ pub view Inspector() {
     <tabs.Panel id="divers" class="details">
       <Closeup name={toy.chosen} team={@team} water={@water}/>
       <p id="verdict"><b>{words.headline(@team, @water)}</b> " {words.reason(@team, @water)}"</p>
-      <Handling name={toy.chosen}/>
+      <HandlingControls name={toy.chosen}/>
     </tabs.Panel>
   </section>
 }

@@ -17,9 +17,9 @@ pub view RangeInput(position: Int, on.slide: Int, ...input) {
 
   fn follow(event: PointerEvent) {
     start = @touch else return
-    (across, along) = ((event.client_x - start.x).abs(), (event.client_y - start.y).abs())
-    if max(across, along) < least_swipe { return }
-    if across > along { obey() } else { ignore() }
+    (sideways, up_or_down) = ((event.client_x - start.x).abs(), (event.client_y - start.y).abs())
+    if max(sideways, up_or_down) < least_swipe { return }
+    if sideways > up_or_down { obey() } else { ignore() }
   }
 
   fn obey() {
@@ -31,6 +31,7 @@ pub view RangeInput(position: Int, on.slide: Int, ...input) {
   }
 
   // A scroll cancels the pointer, but the browser may go on moving the knob until the touch ends.
+  // A pen may never report that end. So a key ends it too, or the key's change would be held back.
   <input
     type="range"
     value={position}

@@ -8,7 +8,7 @@ import ../words
 import ./effects { Celebration }
 import ./figure { Figure }
 import ./layout { translate }
-import ./marks { Dragged, Label, NameTag, NoReturn }
+import ./overlays { Dragged, Label, NameTag, NoReturn }
 import ./street { Street }
 import ./trinket { Trinket }
 import ./vessel { Vessel }
@@ -18,7 +18,7 @@ const eaves_depth = 75 * centimeter
 
 pub view Scene() {
   live lit = Building.all.filter(building => toy.bottle.is_lit(building))
-  live visited = Building.all.filter(building => {
+  live occupied = Building.all.filter(building => {
     toy.bottle.team_over(building) is some(team) and team.hook_depth() > eaves_depth
   })
 
@@ -48,7 +48,7 @@ pub view Scene() {
     </radialGradient>
     <g class.past={toy.time_back is not none}>
       <Vessel water={toy.bottle.water}>
-        <Street lit={@lit} visited={@visited}/>
+        <Street lit={@lit} occupied={@occupied}/>
         for building in @lit { <Doorstep building={building}/> }
         if toy.bottle.is_restored() { <Celebration/> }
       </Vessel>

@@ -63,7 +63,7 @@ test "no hand covers a mark of the ruler, and no sign is behind a diver on the s
   tab = open_bottle()
   tab.type(steady, "25")
   wait(15s)
-  expect text_of(tab, ".building.visited") == "inn | post office"
+  expect text_of(tab, ".building.occupied") == "inn | post office"
   for (one, other) in [(".ruler text", ".palm, .finger, .cuff"), (".sign", "#scene .figure")] {
     for box in tab.bounding_boxes(css(one)) {
       expect not tab.bounding_boxes(css(other)).any(near => near.overlaps(box))

@@ -32,8 +32,8 @@
 .lit .sign { stroke: var(--gold) }
 
 /* A building steps back for a team that's in front of it. */
-.building.visited { --color: 14% }
-.building.visited.lit { --color: 48% }
+.building.occupied { --color: 14% }
+.building.occupied.lit { --color: 48% }
 
 text { fill: #b4cae2; font: italic 13px var(--font-heading); text-anchor: middle }
 .lit text { fill: var(--gold) }

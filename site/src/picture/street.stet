@@ -5,8 +5,8 @@ import ./trinket { Trinket }
 
 const doorstep_y = 774.0
 
-// `visited` are the buildings that have a team in front of them.
-pub view Street(lit: List<Building>, visited: List<Building>) {
+// `occupied` are the buildings that have a team in front of them.
+pub view Street(lit: List<Building>, occupied: List<Building>) {
   <radialGradient id="lamplight">
     <stop offset="0" stop-color="#ffd66b" stop-opacity="0.55"/>
     <stop offset="1" stop-color="#ffd66b" stop-opacity="0"/>
@@ -31,7 +31,7 @@ pub view Street(lit: List<Building>, visited: List<Building>) {
   <path class="cobbles" d="M104 779 H520 M114 785 H520 M108 791 H520"/>
   <rect class="curb" x="100" y="796" width="420" height="44"/>
   for building in Building.all {
-    <Frontage building={building} is_lit={lit.has(building)} is_visited={visited.has(building)}/>
+    <Frontage building={building} is_lit={lit.has(building)} is_occupied={occupied.has(building)}/>
   }
   for x in [124, 188, 372, 434, 497] {
     <g transform={translate(F64(x), 792.0)}>
@@ -44,11 +44,11 @@ pub view Street(lit: List<Building>, visited: List<Building>) {
   }
 }
 
-view Frontage(building: Building, is_lit: Bool, is_visited: Bool) {
+view Frontage(building: Building, is_lit: Bool, is_occupied: Bool) {
   <g
     class="building {building.name}"
     class.lit={is_lit}
-    class.visited={is_visited}
+    class.occupied={is_occupied}
     transform={translate(lane_x(building), doorstep_y)}
   >
     match building {

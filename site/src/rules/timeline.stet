@@ -17,9 +17,9 @@ pub type Handling =
   | pass(from: Building, to: Building)
 
 // `position` says which of the history's snapshots is being looked at. During a replay,
-// `played` is the time since that one. During a visit, `visited` says which of the history's marks
-// it's for, since several may share a snapshot.
-pub data Look { position: Size, played: Size? = none, visited: Size? = none }
+// `played` is the time since that one. During a visit, `mark_index` says which of the history's
+// marks it's for, since several may share a snapshot.
+pub data Look { position: Size, played: Size? = none, mark_index: Size? = none }
 
 // There's a look just while the clock is stopped.
 pub type Timeline {
@@ -31,7 +31,7 @@ pub type Timeline {
   claim if @look is some(look) {
     look.position < @history.snapshots.size and @history.newest().bottle == @present
   }
-  claim if @look?.visited is some(visited) { visited < @history.marks().size }
+  claim if @look?.mark_index is some(index) { index < @history.marks().size }
   // The past only ever gains the bottle as it really is.
   claim every pub method { @history.continues(old @history, @present) }
   // Nothing changes a stopped bottle, and nor does stopping it or carrying on.
@@ -152,9 +152,9 @@ pub fn Timeline.replay(edit self, step: Step) {
 pub fn Timeline.next_mark(self, side: Side) -> Size? {
   look = try @look
   marks = @history.marks()
-  match (look.visited, side) {
-    (some(visited), :left) => if visited > 0 { visited - 1 } else { none }
-    (some(visited), :right) => if visited + 1 < marks.size { visited + 1 } else { none }
+  match (look.mark_index, side) {
+    (some(index), :left) => if index > 0 { index - 1 } else { none }
+    (some(index), :right) => if index + 1 < marks.size { index + 1 } else { none }
     (none, :left) => marks.find_last_where(mark => mark.position <= look.position)
     (none, :right) if look.position == @last_position() => none
     (none, :right) => marks.find_where(mark => mark.position >= look.position)
@@ -162,14 +162,14 @@ pub fn Timeline.next_mark(self, side: Side) -> Size? {
 }
 
 // The turning point that's being visited.
-pub fn Timeline.visited(self) -> Turn? {
-  visited = try @look?.visited
-  @history.marks()[visited].turn
+pub fn Timeline.visited_turn(self) -> Turn? {
+  index = try @look?.mark_index
+  @history.marks()[index].turn
 }
 
 pub fn Timeline.visit(edit self, side: Side) -> Turn? {
-  visited = try @next_mark(side)
-  mark = @history.marks()[visited]
-  @look = Look { position: mark.position, visited }
+  index = try @next_mark(side)
+  mark = @history.marks()[index]
+  @look = Look { position: mark.position, mark_index: index }
   mark.turn
 }

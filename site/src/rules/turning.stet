@@ -56,13 +56,13 @@ fn heading_of(downward: Int) -> Heading? {
   if downward > 0 { :down } else { :up }
 }
 
-// `was` is the team a step ago, and `last` is the way that it last went. A team that lets go on the
-// street may settle further, a diver that's unhooked may rise to the top, and either may hover
+// `earlier` is the team a step ago, and `last` is the way that it last went. A team that lets go on
+// the street may settle further, a diver that's unhooked may rise to the top, and either may hover
 // before it goes anywhere. None of those is a turning point.
-fn way_of(was: Team, last: Heading?, now: Heading) -> Way? {
+fn way_of(earlier: Team, last: Heading?, now: Heading) -> Way? {
   match now {
-    :down if was.is_at_top() => :from_top
-    :up if was.is_on_bottom() => :from_bottom
+    :down if earlier.is_at_top() => :from_top
+    :up if earlier.is_on_bottom() => :from_bottom
     :down if last == :up => :round_down
     :up if last == :down => :round_up
     else => none
@@ -107,12 +107,12 @@ pub fn Spotter.watch(edit self, before: Bottle, after: Bottle) -> List<Turn> {
 
   var turns = List<Turn>()
   for i, name in Name.all {
-    (was, team, moved) = (@stepped.team_of(name), before.team_of(name), after.team_of(name))
+    (earlier, team, moved) = (@stepped.team_of(name), before.team_of(name), after.team_of(name))
     heading = heading_of(moved.depth - team.depth)
     if name == team.leader()
         and heading is some(now)
-        and way_of(was, @headings[i], now) is some(way) {
-      why = causes(way, was, team, before.water, after.water)
+        and way_of(earlier, @headings[i], now) is some(way) {
+      why = causes(way, earlier, team, before.water, after.water)
       turns.push(:sets_off(name, way, why))
     }
 
@@ -131,50 +131,53 @@ fn Way.is_favored_by(self, lift: Int) -> Bool {
   if @is_up { lift > 0 } else { lift < 0 }
 }
 
-// What tipped the scales in a step. Handling turned `unhandled` into `team`, and then the water
-// went from `was` to `water`.
-fn causes(way: Way, unhandled: Team, team: Team, was: Water, water: Water) -> List<Cause> {
+// What tipped the scales in a step. Handling turned `earlier` into `team`, and then the water
+// went from `earlier_water` to `water`.
+fn causes(way: Way, earlier: Team, team: Team, earlier_water: Water, water: Water) -> List<Cause> {
   // The squeeze isn't blamed if it kept still or went the other way, or if the team would have gone
   // in the water as it was. It never gets all the credit for what it couldn't have done in cool
   // water.
   spec blames_squeeze = result.has(:squeezing) or result.has(:easing)
   claim if blames_squeeze {
     if way.is_up {
-      water.squeeze < was.squeeze
-        and team.lift(was) <= 0
+      water.squeeze < earlier_water.squeeze
+        and team.lift(earlier_water) <= 0
         and (team.lift(Water {}) > 0 or result.has(:warming))
     } else {
-      water.squeeze > was.squeeze and team.lift(was) >= 0
+      water.squeeze > earlier_water.squeeze and team.lift(earlier_water) >= 0
     }
   }
 
-  claim if team == unhandled {
+  claim if team == earlier {
     every cause in result { cause is :squeezing | :easing | :warming | :cooling }
   }
 
   // A diver that's sunk by what it was passed is told so, and only one that has taken something is.
-  claim if not way.is_up and team.divers == unhandled.divers and team.depth == unhandled.depth {
-    if unhandled.cargo is none and team.cargo is not none {
+  claim if not way.is_up and team.divers == earlier.divers and team.depth == earlier.depth {
+    if earlier.cargo is none and team.cargo is not none {
       result.has(:passing) and not result.has(:trimming)
     }
   }
 
-  claim if result.has(:passing) { team.cargo is not none and team.cargo != unhandled.cargo }
+  claim if result.has(:passing) { team.cargo is not none and team.cargo != earlier.cargo }
 
   var found = List<Cause>()
-  if way.is_favored_by(team.lift(was) - unhandled.lift(was)) {
-    found.push(handling_between(unhandled, team, way))
+  if way.is_favored_by(team.lift(earlier_water) - earlier.lift(earlier_water)) {
+    found.push(handling_between(earlier, team, way))
   }
 
   // The water gets no share if the team would have gone without it.
-  if way.is_favored_by(team.lift(was)) { return found }
+  if way.is_favored_by(team.lift(earlier_water)) { return found }
   if way.is_up {
     // Warmth that came earlier counts too, if no easing could have done without it.
-    if water.temperature > was.temperature or team.lift(Water {}) <= 0 { found.push(:warming) }
-    if water.squeeze < was.squeeze { found.push(:easing) }
+    if water.temperature > earlier_water.temperature or team.lift(Water {}) <= 0 {
+      found.push(:warming)
+    }
+
+    if water.squeeze < earlier_water.squeeze { found.push(:easing) }
   } else {
-    if water.temperature < was.temperature { found.push(:cooling) }
-    if water.squeeze > was.squeeze { found.push(:squeezing) }
+    if water.temperature < earlier_water.temperature { found.push(:cooling) }
+    if water.squeeze > earlier_water.squeeze { found.push(:squeezing) }
   }
 
   found

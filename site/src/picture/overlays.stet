@@ -1,4 +1,4 @@
-// What's written over the picture to explain it.
+// What's written or drawn over the picture to explain it.
 import ../gestures { Ghost }
 import ../levers
 import ../logbook
