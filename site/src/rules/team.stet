@@ -89,6 +89,8 @@ pub fn Team.load(self) -> Int {
 pub fn Team.displaced(self, water: Water) -> Int {
   claim result == range_list(0, @divers.size).sum(i => @divers[i].displaced(water, @depth_of(i)))
   claim 0 <= result <= kilogram
+
+  // Whatever a child has done to a team, dropping its cargo and warming the water will bring it up.
   claim if water == warm_water { result > @divers.sum(diver => diver.name.weight) }
 
   var total = 0
@@ -197,12 +199,6 @@ pub fn Team.unhook(edit self) -> Team {
   @divers.truncate(last)
   @cargo = none
   freed
-}
-
-// Whatever a child has done to a team, dropping its cargo and warming the water will bring it up.
-pub proof fn no_diver_is_lost_for_good(team: Team) {
-  require team.cargo is none
-  claim team.displaced(warm_water) > team.load()
 }
 
 pub proof fn depth_never_adds_lift(team: Team, water: Water, depth: Depth, deeper: Depth) {
