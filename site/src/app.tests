@@ -1,6 +1,7 @@
 import test_tabs { BrowserTab, becomes_true, css, role, wait }
 import ./browsing {
-  diver_depths, drawn_at, first_dive, hook, open_bottle, squeeze_for, steady, text_of,
+  all_whereabouts, diver_depths, drawn_at, first_dive, hook, open_bottle, perform, squeeze_for,
+  steady, text_of,
 }
 import ./pointing { touch }
 import ./spots
@@ -9,6 +10,29 @@ with test_tabs
 
 fn kilopascals(tab: BrowserTab) -> Int {
   text_of(tab, "#squeeze").replace(" kPa", "").to_int() else panic("not a number")
+}
+
+test "the first dive goes as README.md says" {
+  tab = open_bottle()
+  expect diver_depths(tab) == [0, 0, 0, 0, 0]
+  expect text_of(tab, "#label") == "Press and hold to squeeze"
+
+  tab.type(steady, "60")
+  wait(15s)
+  expect text_of(tab, "#squeeze") == "60 kPa" and diver_depths(tab) == [86, 77, 77, 77, 77]
+
+  tab.type(steady, "0")
+  wait(15s)
+  expect diver_depths(tab) == [0, 0, 0, 0, 77] and text_of(tab, "#label") == "Bruno needs warmth"
+  expect all_whereabouts(tab)
+    == ["On Mabel’s hook", "On Otto’s hook", "On Juno’s hook", "On Bruno’s hook", "By the park"]
+
+  tab.click("Warm the water")
+  wait(15s)
+  expect drawn_at(tab, "#ornament-bell") == (4, 14)
+
+  perform(tab, [:click(role(:tab, "Otto")), :keys("a a x"), :wait(3s)])
+  expect text_of(tab, ".building.lit, #home-count") == "inn | 1 of 5 home"
 }
 
 test "a steady squeeze shrinks every bubble, and sinks only the divers with least to spare" {
